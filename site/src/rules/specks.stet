@@ -1,5 +1,5 @@
 // The specks that make water muddy.
-import ./grid { CellId }
+import ./grid { CellId, Side }
 
 // A diameter is in micrometers. `bulk` is how much of a cell's room a trapped speck takes up.
 pub table Grade | label: Str | diameter: Int | bulk: Size {
@@ -18,6 +18,16 @@ pub type Y = Int where 0 <= it < grid.rows * units_per_cell
 pub data Speck { grade: Grade, x: X, y: Y, shape: u8 = 0 }
 
 pub fn Speck.cell(self) -> CellId { grid.cell_at(@x / units_per_cell, @y / units_per_cell) }
+
+// How far the speck can go toward this side and still be in its cell.
+pub fn Speck.gap_to(self, side: Side) -> Int {
+  match side {
+    :up => @y % units_per_cell
+    :down => units_per_cell - 1 - @y % units_per_cell
+    :left => @x % units_per_cell
+    :right => units_per_cell - 1 - @x % units_per_cell
+  }
+}
 
 // A count of specks by size.
 pub data Tally { coarse: Int = 0, medium: Int = 0, fine: Int = 0 }
