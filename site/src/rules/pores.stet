@@ -3,15 +3,16 @@ import ./specks { Grade }
 
 pub type Micrometers = Int where 0 <= it <= 1200
 
-// Open water has a pore size too, which is that of the loosest crust that can build up in it.
-pub table Material | label: Str | clean_pore: Micrometers {
-  gravel           | "Gravel"   | 900
-  grit             | "Grit"     | 500
-  sand             | "Sand"     | 250
-  charcoal         | "Charcoal" | 140
-  cloth            | "Cloth"    | 80
-  clay             | "Clay"     | 0
-  water            | "Water"    | 1200
+// `grip` is how readily a passing speck sticks to it. Open water has a pore size too, which is that
+// of the loosest crust that can build up in it.
+pub table Material | label: Str | clean_pore: Micrometers | grip: F64 {
+  gravel           | "Gravel"   | 900                     | 0.45
+  grit             | "Grit"     | 500                     | 0.6
+  sand             | "Sand"     | 250                     | 0.8
+  charcoal         | "Charcoal" | 140                     | 2.0
+  cloth            | "Cloth"    | 80                      | 1.4
+  clay             | "Clay"     | 0                       | 0.0
+  water            | "Water"    | 1200                    | 0.2
 }
 
 // The bulk of specks that would fill a cell.

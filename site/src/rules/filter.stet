@@ -1,0 +1,72 @@
+// One filter: a tank of muddy water, a bed, and the water that flows between them.
+import ./bed { Bed, Design }
+import ./dice { Dice }
+import ./drift { ticks_per_second }
+import ./flow { Flow, Valve }
+import ./grid
+import ./specks { Grade, units_per_cell }
+import ./trapping
+
+// Water is counted in drops. One is what a flow's rate of 1 carries in a tick.
+pub const cells_per_ml = 6
+pub const drops_per_ml = cells_per_ml * units_per_cell * ticks_per_second
+pub const specks_per_ml = 10
+pub const tank_ml = 1500
+
+// Pores change slowly, so specks are only trapped this often, and the flow is then worked out
+// again.
+const ticks_per_settling = 6
+
+pub type Filter {
+  pub readonly bed: Bed,
+  pub readonly flow: Flow,
+  pub readonly tank_drops: Size = tank_ml * drops_per_ml,
+  dice: Dice = Dice(1),
+  ticks: Size = 0,
+}
+  // A completely blocked cell carries no water.
+  claim flow.avoids_blocked_cells(@flow, @bed.cells)
+
+pub fn Filter.new(design: Design) -> Filter {
+  bed = Bed(design)
+  Filter { flow: Flow.through(bed.cells, :shut), bed }
+}
+
+pub fn Filter.set_valve(edit self, valve: Valve) { @flow = Flow.through(@bed.cells, valve) }
+
+pub fn Filter.ml_per_second(self) -> F64 { F64(@flow.rate * ticks_per_second) / drops_per_ml }
+
+pub fn Filter.tick(edit self) {
+  drift.carry_specks(edit @bed, @flow, edit @dice)
+  if @flow.valve == :forward { @pour() }
+
+  @ticks += 1
+  if @ticks % ticks_per_settling == 0 { @settle() }
+}
+
+// Lets in as much muddy water as the bed takes.
+fn Filter.pour(edit self) {
+  drops = @flow.rate.clamp(0, @tank_drops)
+  for _ in specks_in(@tank_drops - drops)..specks_in(@tank_drops) {
+    x = @dice.below(grid.columns * units_per_cell)
+    @bed.pour(grade_in_mud(@bed.poured.total() % 10), x, shape: u8(@dice.below(256)))
+  }
+
+  @tank_drops -= drops
+  if @tank_drops == 0 { @set_valve(:shut) }
+}
+
+fn specks_in(drops: Int) -> Int { drops * specks_per_ml / drops_per_ml }
+
+// Every filter gets the same mud, ten specks at a time.
+table grade_in_mud(place: Int) -> Grade {
+  0           => :coarse
+  2 or 5 or 8 => :medium
+  else        => :fine
+}
+
+fn Filter.settle(edit self) {
+  seconds = F64(ticks_per_settling) / ticks_per_second
+  trapping.trap_specks(edit @bed, @flow, seconds, edit @dice)
+  @flow = Flow.through(@bed.cells, @flow.valve)
+}

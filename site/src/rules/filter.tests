@@ -1,0 +1,50 @@
+import ./designs { Preset }
+import ./specks { Tally }
+
+fn run(edit filter: Filter, valve: Valve, seconds: Int) {
+  filter.set_valve(valve)
+  for _ in 0..seconds * ticks_per_second { filter.tick() }
+}
+
+fn poured(preset: Preset, seconds: Int) -> Filter {
+  var filter = Filter(preset.design())
+  run(edit filter, :forward, seconds)
+  filter
+}
+
+test "an empty tube takes 28.8 mL a second, with ten specks in each, and traps none" {
+  filter = poured(:empty, 10)
+  expect filter.tank_drops / drops_per_ml == 1500 - 288
+  expect filter.bed.poured == Tally { coarse: 288, medium: 863, fine: 1726 }
+  expect filter.bed.trapped.is_empty()
+  expect filter.bed.through.total() > 1200
+}
+
+test "graded layers trap smaller specks deeper down" {
+  trapped = poured(:graded, 12).bed.trapped
+  depths = Grade.all.map(grade => {
+    rows = trapped.filter(speck => speck.grade == grade).map(speck => grid.row_of(speck.cell()))
+    rows.sum() / rows.size
+  })
+
+  expect depths[0] + 3 < depths[1] and depths[1] + 3 < depths[2]
+}
+
+test "cloth on top keeps all but the fine specks in a crust, which seals it" {
+  set_time_limit(2m)
+  filter = poured(:upside_down, 42)
+  beneath = (filter.bed.trapped + filter.bed.suspended).filter(
+    speck => grid.row_of(speck.cell()) >= grid.first_bed_row
+  )
+  expect Tally.of(beneath) == Tally { fine: beneath.size }
+  expect filter.bed.through.total() == filter.bed.through.fine > 0
+  expect filter.flow.rate == 0
+}
+
+test "with the valve shut, specks sink but none leaves" {
+  var filter = poured(:empty, 6)
+  before = filter.bed.suspended
+  run(edit filter, :shut, 2)
+  expect filter.bed.suspended.size == before.size
+  expect filter.bed.suspended.sum(speck => speck.y) > before.sum(speck => speck.y)
+}
