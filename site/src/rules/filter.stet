@@ -1,4 +1,5 @@
-// One filter: a tank of muddy water, a bed, and the water that flows between them.
+// One filter: a tank of muddy water, the bed that it drains through, and the beakers underneath.
+import ./beakers { Beakers }
 import ./bed { Bed, Design }
 import ./dice { Dice }
 import ./drift { ticks_per_second }
@@ -6,10 +7,8 @@ import ./flow { Flow, Valve }
 import ./grid
 import ./specks { Grade, units_per_cell }
 import ./trapping
+import ./water { Water, drops_per_ml }
 
-// Water is counted in drops. One is what a flow's rate of 1 carries in a tick.
-pub const cells_per_ml = 6
-pub const drops_per_ml = cells_per_ml * units_per_cell * ticks_per_second
 pub const specks_per_ml = 10
 pub const tank_ml = 1500
 
@@ -21,11 +20,15 @@ pub type Filter {
   pub readonly bed: Bed,
   pub readonly flow: Flow,
   pub readonly tank_drops: Size = tank_ml * drops_per_ml,
+  pub readonly beakers: Beakers = Beakers(),
   dice: Dice = Dice(1),
   ticks: Size = 0,
 }
   // A completely blocked cell carries no water.
   claim flow.avoids_blocked_cells(@flow, @bed.cells)
+  // The beakers get all the water that the tank loses, and all the specks that pass the bed.
+  claim @tank_drops + @beakers.drops() == tank_ml * drops_per_ml
+  claim @beakers.specks() == @bed.through
 
 pub fn Filter.new(design: Design) -> Filter {
   bed = Bed(design)
@@ -37,14 +40,16 @@ pub fn Filter.set_valve(edit self, valve: Valve) { @flow = Flow.through(@bed.cel
 pub fn Filter.ml_per_second(self) -> F64 { F64(@flow.rate * ticks_per_second) / drops_per_ml }
 
 pub fn Filter.tick(edit self) {
+  through_before = @bed.through
   drift.carry_specks(edit @bed, @flow, edit @dice)
+  @beakers.collect(Water { specks: @bed.through.minus(through_before) })
   if @flow.valve == :forward { @pour() }
 
   @ticks += 1
   if @ticks % ticks_per_settling == 0 { @settle() }
 }
 
-// Lets in as much muddy water as the bed takes.
+// The tube stays full, so as much muddy water comes in at the top as the bed lets out below.
 fn Filter.pour(edit self) {
   drops = @flow.rate.clamp(0, @tank_drops)
   for _ in specks_in(@tank_drops - drops)..specks_in(@tank_drops) {
@@ -53,6 +58,7 @@ fn Filter.pour(edit self) {
   }
 
   @tank_drops -= drops
+  @beakers.collect(Water { drops })
   if @tank_drops == 0 { @set_valve(:shut) }
 }
 

@@ -48,3 +48,17 @@ test "with the valve shut, specks sink but none leaves" {
   expect filter.bed.suspended.size == before.size
   expect filter.bed.suspended.sum(speck => speck.y) > before.sum(speck => speck.y)
 }
+
+test "the same layers give three times the clear water with the coarse ones on top" {
+  set_time_limit(2m)
+  (graded, upside_down) = (poured(:graded, 80).beakers, poured(:upside_down, 42).beakers)
+  expect graded.clear.ml() > 3 * upside_down.clear.ml() > 0
+}
+
+test "gravel alone empties the tank, and none of it comes out clear" {
+  set_time_limit(2m)
+  filter = poured(:all_gravel, 60)
+  expect (filter.beakers.clear.ml(), filter.beakers.cloudy.ml()) == (0, 1500)
+  expect filter.bed.poured == Tally { coarse: 1500, medium: 4500, fine: 9000 }
+  expect filter.flow.rate == 0
+}

@@ -61,3 +61,11 @@ pub fn Tally.add(edit self, grade: Grade, count: Int = 1) {
 }
 
 pub fn Tally.total(self) -> Int { @coarse + @medium + @fine }
+
+pub fn Tally.plus(self, other: Tally) -> Tally {
+  Tally { coarse: @coarse + other.coarse, medium: @medium + other.medium, fine: @fine + other.fine }
+}
+
+pub fn Tally.minus(self, other: Tally) -> Tally {
+  Tally { coarse: @coarse - other.coarse, medium: @medium - other.medium, fine: @fine - other.fine }
+}
