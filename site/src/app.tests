@@ -1,0 +1,37 @@
+import test_tabs
+import ./looking {
+  average, color_at, colors_across, is_amber, is_blue, is_coral, is_violet, open_lab, skip,
+  take_picture,
+}
+
+with test_tabs
+
+test "each layer is drawn in its place, under the water and over the bench" {
+  set_time_limit(3m)
+  tab = open_lab()
+  take_picture(tab)
+  [water, cloth, charcoal, sand, grit, gravel] = [11.0, 14.5, 17.0, 21.5, 26.5, 32.5].map(
+    y => average(colors_across(tab, :a, y))
+  ) else panic("six layers")
+  expect is_blue(water)
+  expect cloth.r > 150 and cloth.b > 150
+  expect charcoal.r < 60 and charcoal.b < 70
+  expect sand.r > 100 and sand.r > sand.b + 20
+  expect grit.g > grit.r + 8 and grit.g > 70
+  expect gravel.b > gravel.g > 65 and gravel.r > 50
+  bench = color_at(tab, :a, 27.0, 49.5)
+  expect bench.r > bench.b + 30
+}
+
+test "trapped specks sort into bands of amber, coral and violet, even if the GPU is lost meanwhile" {
+  set_time_limit(3m)
+  tab = open_lab()
+  skip(tab, 20s)
+  tab.lose_gpu(missing_for: 1s)
+  skip(tab, 6s)
+  take_picture(tab)
+  expect colors_across(tab, :b, 19.3).count(is_amber) >= 6
+  expect colors_across(tab, :b, 24.5).count(is_coral) >= 4
+  expect colors_across(tab, :b, 30.5).count(is_violet) >= 8
+  expect colors_across(tab, :b, 30.5).count(is_amber) == 0
+}

@@ -1,0 +1,59 @@
+// The picture of one filter, from the back of the room to the front of the glass.
+import gpu { Buffer }
+import graphics { RenderPass }
+import ../rules/bed { Design }
+import ../rules/filter { Filter }
+import ./dirt { Dot }
+import ./grains { Grain }
+import ./layout
+import ./room
+import ./shapes { Pen, shade_area }
+import ./tube
+
+// What the GPU has been told about a filter.
+pub type Figure {
+  design: Design,
+  grains: Buffer<Grain>,
+  trapped: Buffer<Dot>,
+  suspended: Buffer<Dot>,
+}
+
+pub fn Figure.new(filter: Filter) -> Figure {
+  design = filter.bed.design()
+  Figure {
+    grains: Buffer.of(grains.of_design(design)),
+    design,
+    trapped: Buffer.of(filter.bed.trapped.map(Dot.of)),
+    suspended: Buffer.of(filter.bed.suspended.map(Dot.of)),
+  }
+}
+
+pub fn Figure.update(edit self, filter: Filter) {
+  if filter.bed.design() != @design { self = Figure(filter) }
+  @trapped = Buffer.of(filter.bed.trapped.map(Dot.of))
+  @suspended = Buffer.of(filter.bed.suspended.map(Dot.of))
+}
+
+// `offset` is how far along the bench the filter stands.
+pub fn Figure.draw(self, edit pass: RenderPass, offset: F32, pen: Pen) {
+  pass.fill(pixel => room.backdrop(pixel.position_2d(), offset, pen))
+  shade_area(edit pass, layout.tube, at => tube.water(at, pen).opaque())
+  pass.draw_quads(
+    @grains,
+    :alpha,
+    grain => grain.quad(),
+    (pixel, grain) => grain.color_at(pixel.position_2d(), pen),
+  )
+  draw_dots(edit pass, @trapped, pen, is_suspended: false)
+  draw_dots(edit pass, @suspended, pen, is_suspended: true)
+  shade_area(edit pass, layout.tube.grown(1.5), at => tube.walls(at, pen))
+}
+
+fn draw_dots(edit pass: RenderPass, dots: Buffer<Dot>, pen: Pen, is_suspended: Bool) {
+  pass.draw_quads(
+    dots,
+    :premultiplied,
+    dot => dot.quad(pen),
+    (pixel, dot) => dot.color_at(pixel.position_2d(), pen, is_suspended),
+  )
+}
