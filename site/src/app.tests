@@ -35,3 +35,16 @@ test "trapped specks sort into bands of amber, coral and violet, even if the GPU
   expect colors_across(tab, :b, 30.5).count(is_violet) >= 8
   expect colors_across(tab, :b, 30.5).count(is_amber) == 0
 }
+
+test "the tank drains, and the clear beaker fills" {
+  set_time_limit(3m)
+  tab = open_lab()
+  take_picture(tab)
+  (full, dry) = (average(colors_across(tab, :b, -6.4)), color_at(tab, :b, 4.0, 47.6))
+  expect full.r > full.b + 20 and dry.b < 80
+  skip(tab, 22s)
+  take_picture(tab)
+  (drained, mud) = (average(colors_across(tab, :b, -6.4)), average(colors_across(tab, :b, -4.5)))
+  expect drained.r < drained.b and mud.r > mud.b + 20
+  expect is_blue(color_at(tab, :b, 4.0, 47.6)) and not is_blue(color_at(tab, :b, 4.0, 45.0))
+}

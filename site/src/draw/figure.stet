@@ -1,9 +1,11 @@
 // The picture of one filter, from the back of the room to the front of the glass.
 import gpu { Buffer }
 import graphics { RenderPass }
+import shading { clamp }
 import ../rules/bed { Design }
 import ../rules/filter { Filter }
 import ./dirt { Dot }
+import ./glassware { Glassware }
 import ./grains { Grain }
 import ./layout
 import ./room
@@ -16,6 +18,8 @@ pub type Figure {
   grains: Buffer<Grain>,
   trapped: Buffer<Dot>,
   suspended: Buffer<Dot>,
+  glassware: Glassware,
+  swing: F32 = 1,
 }
 
 pub fn Figure.new(filter: Filter) -> Figure {
@@ -25,13 +29,17 @@ pub fn Figure.new(filter: Filter) -> Figure {
     design,
     trapped: Buffer.of(filter.bed.trapped.map(Dot.of)),
     suspended: Buffer.of(filter.bed.suspended.map(Dot.of)),
+    glassware: Glassware.of(filter, 1),
   }
 }
 
-pub fn Figure.update(edit self, filter: Filter) {
+pub fn Figure.update(edit self, filter: Filter, seconds: F32) {
   if filter.bed.design() != @design { self = Figure(filter) }
   @trapped = Buffer.of(filter.bed.trapped.map(Dot.of))
   @suspended = Buffer.of(filter.bed.suspended.map(Dot.of))
+  swing_speed: F32 = if filter.beakers.last_verdict == :clear { -8 } else { 8 }
+  @swing = clamp(@swing + swing_speed * seconds, -1, 1)
+  @glassware = Glassware.of(filter, @swing)
 }
 
 // `offset` is how far along the bench the filter stands.
@@ -47,6 +55,8 @@ pub fn Figure.draw(self, edit pass: RenderPass, offset: F32, pen: Pen) {
   draw_dots(edit pass, @trapped, pen, is_suspended: false)
   draw_dots(edit pass, @suspended, pen, is_suspended: true)
   shade_area(edit pass, layout.tube.grown(1.5), at => tube.walls(at, pen))
+  shade_area(edit pass, glassware.upper_area, at => @glassware.upper(at, pen))
+  shade_area(edit pass, glassware.lower_area, at => @glassware.lower(at, pen))
 }
 
 fn draw_dots(edit pass: RenderPass, dots: Buffer<Dot>, pen: Pen, is_suspended: Bool) {

@@ -33,16 +33,18 @@ fn look(form: Form, across: Int, radius: F32, dull: Rgb, bright: Rgb) -> Look {
   Look { form, across, radius, dull, bright }
 }
 
+// A stone of gravel is much wider than a cell, so only every other cell has one.
+fn Look.is_large(self) -> Bool { @radius > 0.7 }
+
 fn Form.is_loose(self) -> Bool { self == :pebble or self == :shard }
 
 // They're shuffled, so that they overlap as a heap does and not as roof tiles do.
 pub fn of_design(design: Design) -> List<Grain> {
   var grains = List<Grain>()
   for cell, material in design {
-    // A stone of gravel is wider than a cell, so only every other cell has one.
+    style = look_of(material) else continue
     is_odd = (grid.column_of(cell) + grid.row_of(cell)) % 2 == 1
-    if material == :gravel and is_odd { continue }
-    if look_of(material) is some(found) { grains.append(in_cell(cell, found)) }
+    if not (style.is_large() and is_odd) { grains.append(in_cell(cell, style)) }
   }
 
   grains.sorted_by(grain => (not grain.form.is_loose(), grain.luck.x.bits() % 64))
@@ -53,7 +55,7 @@ fn in_cell(cell: CellId, style: Look) -> List<Grain> {
   List.filled_by(style.across * style.across, k => {
     (luck, more_luck) = (luck_of(u32(cell * 18 + k)), luck_of(u32(cell * 18 + k + 9)))
     row = grid.row_of(cell) * style.across + k / style.across
-    stagger = vec2(F32(row % 2) * 0.5 - 0.25, 0)
+    stagger = vec2(if style.is_large() { 0 } else { F32(row % 2) * 0.5 - 0.25 }, 0)
     nudge = (stagger + (more_luck.xy() - 0.5) * 0.45) * looseness
     slot = vec2(F32(k % style.across), F32(k / style.across)) + 0.5 + nudge
     Grain {

@@ -5,7 +5,10 @@ import ../rules/specks { Speck, units_per_cell }
 import ./shapes { Area }
 
 pub const tube = Area { left: 0, top: 0, right: F32(grid.columns), bottom: F32(grid.rows) }
+pub const tank = Area { left: 0.2, top: -7.6, right: 23.8, bottom: -3.2 }
 pub const bench_top: F32 = 48.4
+pub const clear_beaker = Area { left: 1.6, top: 41.2, right: 11.4, bottom: bench_top }
+pub const cloudy_beaker = Area { left: 12.6, top: 41.2, right: 22.4, bottom: bench_top }
 
 // All that has to be in view of one filter, from its tank to the bench.
 pub const whole = Area { left: -4.5, top: -8.5, right: 29.5, bottom: 50.5 }

@@ -37,7 +37,7 @@ fn with_stand(wall: Rgb, at: Vec2, pen: Pen) -> Rgb {
   var color = wall.mix(polished((at.x - rod_x) / 0.28), pen.inside(rod.distance(at, 0.25)))
   color = color.mix(polished(at.y - foot.top - 0.4) * 0.5, pen.inside(foot.distance(at, 0.4)))
   for y in [F32(-5), 6, 31] {
-    arm = Area { left: rod_x, top: y - 0.2, right: 0, bottom: y + 0.2 }
+    arm = Area { left: rod_x, top: y - 0.2, right: 0.2, bottom: y + 0.2 }
     boss = Area { left: rod_x - 0.6, top: y - 0.6, right: rod_x + 0.6, bottom: y + 0.6 }
     color = color.mix(polished((at.y - y) / 0.2), pen.inside(arm.distance(at, 0)))
     color = color.mix(polished((at.y - y) / 0.6) * 0.5, pen.inside(boss.distance(at, 0.2)))

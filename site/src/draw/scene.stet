@@ -18,7 +18,7 @@ pub fn Scene.draw(edit self, canvas: HTMLCanvasElement, lab: Lab, seconds: F64) 
   // The shaders' clock starts over now and then, before an F32 would get too coarse for it.
   @time = (@time + seconds).floor_mod(1000.0)
   var frame = Frame.new(canvas)
-  for stand in Stand.all { @figures[Int(stand)].update(lab.filter(stand)) }
+  for stand in Stand.all { @figures[Int(stand)].update(lab.filter(stand), F32(seconds)) }
 
   (width, height, count) = (frame.width, frame.height, Stand.all.size)
   camera = layout.camera_for(vec2(F32(width) / F32(count), F32(height)))
