@@ -4,6 +4,7 @@ import ./dice { Dice }
 import ./flow { Flow }
 import ./grid { Side }
 import ./specks { Grade, Speck, units_per_cell }
+import ./swirl { Swirl }
 
 pub const ticks_per_second = 60
 
@@ -15,12 +16,12 @@ table sinking_speed(grade: Grade) -> F64 {
 }
 
 // Moves every suspended speck for one tick.
-pub fn carry_specks(edit bed: Bed, flow: Flow, edit dice: Dice) {
+pub fn carry_specks(edit bed: Bed, flow: Flow, swirl: Swirl, edit dice: Dice) {
   claim identical(bed.cells, old bed.cells)
 
   for index in reverse 0..bed.suspended.size {
     speck = bed.suspended[index]
-    (across, down) = current_at(speck, flow)
+    (across, down) = current_at(speck, flow, swirl)
 
     // Among grains the water twists and turns, which scatters the specks.
     is_among_grains = bed.cells[speck.cell()].material != :water
@@ -33,11 +34,15 @@ pub fn carry_specks(edit bed: Bed, flow: Flow, edit dice: Dice) {
 }
 
 // The water's speed changes evenly from one side of a cell to the other.
-fn current_at(speck: Speck, flow: Flow) -> (F64, F64) {
+fn current_at(speck: Speck, flow: Flow, swirl: Swirl) -> (F64, F64) {
   [up, down, left, right] = flow.outflows[speck.cell()]
   x = F64(speck.gap_to(:left)) / units_per_cell
   y = F64(speck.gap_to(:up)) / units_per_cell
-  (F64(right) * x - F64(left) * (1.0 - x), F64(down) * y - F64(up) * (1.0 - y))
+  (eddy_x, eddy_y) = swirl.velocity_in(speck.cell(), x, y)
+  (
+    F64(right) * x - F64(left) * (1.0 - x) + eddy_x * units_per_cell,
+    F64(down) * y - F64(up) * (1.0 - y) + eddy_y * units_per_cell,
+  )
 }
 
 fn push(edit bed: Bed, flow: Flow, index: Size, side: Side, speed: F64) {

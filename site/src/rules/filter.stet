@@ -1,4 +1,5 @@
 // One filter: a tank of muddy water, the bed that it drains through, and the beakers underneath.
+import ./backwash { Vent }
 import ./beakers { Beakers }
 import ./bed { Bed, Design }
 import ./dice { Dice }
@@ -6,6 +7,7 @@ import ./drift { ticks_per_second }
 import ./flow { Flow, Valve }
 import ./grid
 import ./specks { Grade, units_per_cell }
+import ./swirl { Billow, Swirl }
 import ./trapping
 import ./water { Water, drops_per_ml }
 
@@ -21,6 +23,8 @@ pub type Filter {
   pub readonly flow: Flow,
   pub readonly tank_drops: Size = tank_ml * drops_per_ml,
   pub readonly beakers: Beakers = Beakers(),
+  pub readonly swirl: Swirl = Swirl(),
+  vents: List<Vent> = [],
   dice: Dice = Dice(1),
   ticks: Size = 0,
 }
@@ -35,13 +39,16 @@ pub fn Filter.new(design: Design) -> Filter {
   Filter { flow: Flow.through(bed.cells, :shut), bed }
 }
 
-pub fn Filter.set_valve(edit self, valve: Valve) { @flow = Flow.through(@bed.cells, valve) }
+pub fn Filter.set_valve(edit self, valve: Valve) {
+  if valve == :reversed { @beakers.rinse_again() }
+  @flow = Flow.through(@bed.cells, valve)
+}
 
 pub fn Filter.ml_per_second(self) -> F64 { F64(@flow.rate * ticks_per_second) / drops_per_ml }
 
 pub fn Filter.tick(edit self) {
   through_before = @bed.through
-  drift.carry_specks(edit @bed, @flow, edit @dice)
+  drift.carry_specks(edit @bed, @flow, @swirl, edit @dice)
   @beakers.collect(Water { specks: @bed.through.minus(through_before) })
   if @flow.valve == :forward { @pour() }
 
@@ -73,6 +80,43 @@ table grade_in_mud(place: Int) -> Grade {
 
 fn Filter.settle(edit self) {
   seconds = F64(ticks_per_settling) / ticks_per_second
-  trapping.trap_specks(edit @bed, @flow, seconds, edit @dice)
+  if @flow.valve == :reversed {
+    backwash.renew_vents(edit @vents, @bed, seconds, edit @dice)
+    backwash.lift_specks(edit @bed, @flow, @vents, seconds, edit @dice)
+  } else {
+    trapping.trap_specks(edit @bed, @flow, seconds, edit @dice)
+  }
+
+  trapping.crumble_loose_crust(edit @bed)
   @flow = Flow.through(@bed.cells, @flow.valve)
+  @stir(seconds)
+}
+
+// Mud billows down from the surface, and each vent billows up from the top of the bed.
+fn Filter.stir(edit self, seconds: F64) {
+  speed = F64(@flow.rate) / (grid.columns * units_per_cell)
+  if @flow.valve == :reversed {
+    for vent in @vents {
+      if not @dice.chance(speed * 0.4 * seconds) { continue }
+      x = vent.x + @dice.between(-0.8, 0.8)
+      @swirl.add(Billow { x, y: depth_of_open_water(@bed, vent.x), speed: -9.0 })
+    }
+  } else if @dice.chance(speed.sqrt() * 0.7 * seconds) {
+    @swirl.add(Billow {
+      x: @dice.between(0.0, F64(grid.columns)),
+      y: 0.0,
+      speed: 1.5 + speed * 0.6,
+    })
+  }
+
+  @swirl.advance(@bed.cells, speed * F64(@flow.valve.outlet.dy), seconds)
+}
+
+fn depth_of_open_water(bed: Bed, x: F64) -> F64 {
+  column = x.to_int_clamped(0, grid.columns - 1)
+  for row in 0..grid.rows {
+    if not bed.cells[grid.cell_at(column, row)].is_empty() { return F64(row) }
+  }
+
+  F64(grid.rows)
 }

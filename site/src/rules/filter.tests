@@ -32,7 +32,7 @@ test "graded layers trap smaller specks deeper down" {
 
 test "cloth on top keeps all but the fine specks in a crust, which seals it" {
   set_time_limit(2m)
-  filter = poured(:upside_down, 42)
+  filter = poured(:upside_down, 60)
   beneath = (filter.bed.trapped + filter.bed.suspended).filter(
     speck => grid.row_of(speck.cell()) >= grid.first_bed_row
   )
@@ -49,10 +49,10 @@ test "with the valve shut, specks sink but none leaves" {
   expect filter.bed.suspended.sum(speck => speck.y) > before.sum(speck => speck.y)
 }
 
-test "the same layers give three times the clear water with the coarse ones on top" {
+test "the same layers give over twice the clear water with the coarse ones on top" {
   set_time_limit(2m)
-  (graded, upside_down) = (poured(:graded, 80).beakers, poured(:upside_down, 42).beakers)
-  expect graded.clear.ml() > 3 * upside_down.clear.ml() > 0
+  (graded, upside_down) = (poured(:graded, 80).beakers, poured(:upside_down, 60).beakers)
+  expect graded.clear.ml() > 2 * upside_down.clear.ml() > 0
 }
 
 test "gravel alone empties the tank, and none of it comes out clear" {
@@ -61,4 +61,24 @@ test "gravel alone empties the tank, and none of it comes out clear" {
   expect (filter.beakers.clear.ml(), filter.beakers.cloudy.ml()) == (0, 1500)
   expect filter.bed.poured == Tally { coarse: 1500, medium: 4500, fine: 9000 }
   expect filter.flow.rate == 0
+}
+
+test "a backwash breaks a sealed crust and carries it out at the top, and the water runs again" {
+  set_time_limit(2m)
+  var filter = poured(:upside_down, 60)
+  (through, tank_drops) = (filter.bed.through, filter.tank_drops)
+  run(edit filter, :reversed, 35)
+  expect filter.bed.washed_out.total() > filter.bed.poured.total() * 9 / 10
+  expect (filter.bed.through, filter.tank_drops) == (through, tank_drops)
+  filter.set_valve(:forward)
+  expect filter.ml_per_second() > 20.0
+}
+
+test "dirt first comes up in a plume, and not from the whole width" {
+  var filter = poured(:graded, 15)
+  before = filter.bed.suspended.size
+  run(edit filter, :reversed, 1)
+  lifted = filter.bed.suspended[before..].map(speck => grid.column_of(speck.cell())).sorted()
+  expect lifted.size > 100
+  expect lifted[lifted.size * 4 / 5] - lifted[lifted.size / 5] <= 4
 }

@@ -10,7 +10,7 @@ import ./specks { units_per_cell }
 pub table Valve | inlet: Side | outlet: Side | top_speed: Int | strength: F64 {
   shut          | :up         | :down        | 0              | 1.0
   forward       | :up         | :down        | 8              | 9000.0
-  reversed      | :down       | :up          | 6              | 600.0
+  reversed      | :down       | :up          | 3              | 600.0
 }
 
 // The water that leaves by each side of a cell, in the order of `Side.all`, which is negative where

@@ -18,7 +18,7 @@ test "even sand passes what Darcy's law says, straight down" {
 
 test "a shut valve passes nothing, and a reversed one sends the water up" {
   expect Flow.through(filled(:sand), :shut).outflows.all(rates => rates == still)
-  expect Flow.through(filled(:sand), :reversed).outflows.all(rates => rates == [5931, -5931, 0, 0])
+  expect Flow.through(filled(:sand), :reversed).outflows.all(rates => rates == [2965, -2965, 0, 0])
 }
 
 test "blocked cells divert all of the water through the one that's still open" {

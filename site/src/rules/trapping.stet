@@ -20,8 +20,20 @@ pub fn trap_specks(edit bed: Bed, flow: Flow, seconds: F64, edit dice: Dice) {
   }
 }
 
+// Frees any crust that has lost what it rested on.
+pub fn crumble_loose_crust(edit bed: Bed) {
+  is_loose = List.filled_by(grid.cell_count, cell => bed.cells[cell].load > 0 and not can_hold_dirt(bed, cell))
+  if is_loose.has(true) { free_specks_in(edit bed, cell => is_loose[cell]) }
+}
+
+pub fn free_specks_in(edit bed: Bed, is_chosen: fn(CellId) -> Bool) {
+  for index in reverse 0..bed.trapped.size {
+    if is_chosen(bed.trapped[index].cell()) { bed.lift(index) }
+  }
+}
+
 // Open water can only hold a crust that rests on something.
-pub fn can_hold_dirt(bed: Bed, cell: CellId) -> Bool {
+fn can_hold_dirt(bed: Bed, cell: CellId) -> Bool {
   if bed.cells[cell].material != :water { return true }
   grid.neighbor(cell, :down) is some(below) and not bed.cells[below].is_empty()
 }
