@@ -48,3 +48,13 @@ test "the tank drains, and the clear beaker fills" {
   expect drained.r < drained.b and mud.r > mud.b + 20
   expect is_blue(color_at(tab, :b, 4.0, 47.6)) and not is_blue(color_at(tab, :b, 4.0, 45.0))
 }
+
+test "mud clouds the water, and a crust that seals is darkened" {
+  set_time_limit(3m)
+  tab = open_lab()
+  skip(tab, 50s)
+  for _ in 0..4 { take_picture(tab) }
+  expect not is_blue(average(colors_across(tab, :b, 4.0)))
+  crust = average(colors_across(tab, :a, 11.5))
+  expect 130 > crust.r > crust.b
+}

@@ -1,13 +1,16 @@
 // The picture of one filter, from the back of the room to the front of the glass.
 import gpu { Buffer }
-import graphics { RenderPass }
+import graphics { Frame, Grid, RenderPass, Texture }
 import shading { clamp }
 import ../rules/bed { Design }
 import ../rules/filter { Filter }
+import ./currents
 import ./dirt { Dot }
 import ./glassware { Glassware }
 import ./grains { Grain }
+import ./haze
 import ./layout
+import ./probes { Probe }
 import ./room
 import ./shapes { Pen, shade_area }
 import ./tube
@@ -19,7 +22,9 @@ pub type Figure {
   trapped: Buffer<Dot>,
   suspended: Buffer<Dot>,
   glassware: Glassware,
+  cells: Grid<Probe>,
   swing: F32 = 1,
+  traveled: F32 = 0,
 }
 
 pub fn Figure.new(filter: Filter) -> Figure {
@@ -30,6 +35,7 @@ pub fn Figure.new(filter: Filter) -> Figure {
     trapped: Buffer.of(filter.bed.trapped.map(Dot.of)),
     suspended: Buffer.of(filter.bed.suspended.map(Dot.of)),
     glassware: Glassware.of(filter, 1),
+    cells: probes.measure(filter),
   }
 }
 
@@ -40,12 +46,23 @@ pub fn Figure.update(edit self, filter: Filter, seconds: F32) {
   swing_speed: F32 = if filter.beakers.last_verdict == :clear { -8 } else { 8 }
   @swing = clamp(@swing + swing_speed * seconds, -1, 1)
   @glassware = Glassware.of(filter, @swing)
+  @cells = probes.measure(filter)
+  @traveled =
+    (@traveled + F32(filter.flow.downward_speed()) * seconds).floor_mod(currents.pulse_spacing)
+}
+
+pub fn Figure.advance_haze(self, edit frame: Frame, key: Size, seconds: F32) -> Texture {
+  haze.advance(edit frame, key, @cells, @suspended, seconds)
 }
 
 // `offset` is how far along the bench the filter stands.
-pub fn Figure.draw(self, edit pass: RenderPass, offset: F32, pen: Pen) {
+pub fn Figure.draw(self, edit pass: RenderPass, stain: Texture, offset: F32, pen: Pen) {
   pass.fill(pixel => room.backdrop(pixel.position_2d(), offset, pen))
-  shade_area(edit pass, layout.tube, at => tube.water(at, pen).opaque())
+  shade_area(edit pass, layout.tube, at => {
+    cloud = haze.color_at(stain, at)
+    tube.water(at, pen).opaque() * (1 - cloud.a) + cloud
+  })
+
   pass.draw_quads(
     @grains,
     :alpha,
@@ -53,6 +70,11 @@ pub fn Figure.draw(self, edit pass: RenderPass, offset: F32, pen: Pen) {
     (pixel, grain) => grain.color_at(pixel.position_2d(), pen),
   )
   draw_dots(edit pass, @trapped, pen, is_suspended: false)
+  shade_area(edit pass, layout.tube, at => {
+    lines = currents.streamlines(@cells, at, @traveled, pen) * 0.3
+    lines + currents.blockage(@cells, at, pen) + haze.color_at(stain, at) * 0.15
+  })
+
   draw_dots(edit pass, @suspended, pen, is_suspended: true)
   shade_area(edit pass, layout.tube.grown(1.5), at => tube.walls(at, pen))
   shade_area(edit pass, glassware.upper_area, at => @glassware.upper(at, pen))

@@ -20,6 +20,9 @@ pub fn Scene.draw(edit self, canvas: HTMLCanvasElement, lab: Lab, seconds: F64) 
   var frame = Frame.new(canvas)
   for stand in Stand.all { @figures[Int(stand)].update(lab.filter(stand), F32(seconds)) }
 
+  stains =
+    Stand.all.map(stand => @figures[Int(stand)].advance_haze(edit frame, Int(stand), F32(seconds)))
+
   (width, height, count) = (frame.width, frame.height, Stand.all.size)
   camera = layout.camera_for(vec2(F32(width) / F32(count), F32(height)))
   pen = Pen { time: F32(@time), pixel: camera.size.y / F32(height) }
@@ -29,7 +32,7 @@ pub fn Scene.draw(edit self, canvas: HTMLCanvasElement, lab: Lab, seconds: F64) 
       (left, right) = (width * slot / count, width * (slot + 1) / count)
       if left == right { continue }
       pass.set_viewport(left, 0, right - left, height)
-      @figures[Int(stand)].draw(edit pass, F32(slot) * camera.size.x, pen)
+      @figures[Int(stand)].draw(edit pass, stains[slot], F32(slot) * camera.size.x, pen)
     }
   })
 }

@@ -1,5 +1,5 @@
-// Reversed water doesn't loosen a bed evenly. It bursts up through one narrow channel after another,
-// and each of these vents sends up a plume of dirt.
+// Reversed water doesn't loosen a bed evenly. It bursts up through one narrow channel after
+// another, and each of these vents sends up a plume of dirt.
 import ./bed { Bed }
 import ./dice { Dice }
 import ./flow { Flow }
@@ -21,10 +21,13 @@ pub fn renew_vents(edit vents: List<Vent>, bed: Bed, seconds: F64, edit dice: Di
 }
 
 pub fn lift_specks(edit bed: Bed, flow: Flow, vents: [Vent], seconds: F64, edit dice: Dice) {
-  chances = List.filled_by(grid.columns, column => lifts_per_second(vents, F64(column) + 0.5) * seconds)
+  chances =
+    List.filled_by(grid.columns, column => lifts_per_second(vents, F64(column) + 0.5) * seconds)
   for index in reverse 0..bed.trapped.size {
     cell = bed.trapped[index].cell()
-    if dice.chance(chances[grid.column_of(cell)]) and is_scoured(bed, flow, cell) { bed.lift(index) }
+    if dice.chance(chances[grid.column_of(cell)]) and is_scoured(bed, flow, cell) {
+      bed.lift(index)
+    }
   }
 }
 

@@ -94,7 +94,7 @@ fn Filter.settle(edit self) {
 
 // Mud billows down from the surface, and each vent billows up from the top of the bed.
 fn Filter.stir(edit self, seconds: F64) {
-  speed = F64(@flow.rate) / (grid.columns * units_per_cell)
+  speed = @flow.downward_speed().abs()
   if @flow.valve == :reversed {
     for vent in @vents {
       if not @dice.chance(speed * 0.4 * seconds) { continue }
@@ -109,7 +109,7 @@ fn Filter.stir(edit self, seconds: F64) {
     })
   }
 
-  @swirl.advance(@bed.cells, speed * F64(@flow.valve.outlet.dy), seconds)
+  @swirl.advance(@bed.cells, @flow.downward_speed(), seconds)
 }
 
 fn depth_of_open_water(bed: Bed, x: F64) -> F64 {

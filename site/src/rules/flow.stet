@@ -54,6 +54,11 @@ pub fn Flow.through(cells: [Cell], valve: Valve) -> Flow {
 
 pub fn Flow.out_of(self, cell: CellId, side: Side) -> Int { @outflows[cell][Int(side)] }
 
+// The water's average speed down the tube, in cells per second.
+pub fn Flow.downward_speed(self) -> F64 {
+  F64(@rate * @valve.outlet.dy) / (grid.columns * units_per_cell)
+}
+
 // How many times a second the water in a cell is replaced.
 pub fn Flow.speed_in(self, cell: CellId) -> F64 {
   F64(@outflows[cell].sum(rate => max(rate, 0))) / units_per_cell

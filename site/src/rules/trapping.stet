@@ -22,7 +22,10 @@ pub fn trap_specks(edit bed: Bed, flow: Flow, seconds: F64, edit dice: Dice) {
 
 // Frees any crust that has lost what it rested on.
 pub fn crumble_loose_crust(edit bed: Bed) {
-  is_loose = List.filled_by(grid.cell_count, cell => bed.cells[cell].load > 0 and not can_hold_dirt(bed, cell))
+  is_loose = List.filled_by(
+    grid.cell_count,
+    cell => bed.cells[cell].load > 0 and not can_hold_dirt(bed, cell),
+  )
   if is_loose.has(true) { free_specks_in(edit bed, cell => is_loose[cell]) }
 }
 
