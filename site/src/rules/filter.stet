@@ -41,7 +41,8 @@ pub fn Filter.new(design: Design) -> Filter {
 
 pub fn Filter.set_valve(edit self, valve: Valve) {
   if valve == :reversed { @beakers.rinse_again() }
-  @flow = Flow.through(@bed.cells, valve)
+  is_dry = valve == :forward and @tank_drops == 0
+  @flow = Flow.through(@bed.cells, if is_dry { :shut } else { valve })
 }
 
 pub fn Filter.ml_per_second(self) -> F64 { F64(@flow.rate * ticks_per_second) / drops_per_ml }

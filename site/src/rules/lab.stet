@@ -1,6 +1,9 @@
 // The class's three filters, which run side by side.
+import ./bed { Design }
 import ./designs { Preset }
 import ./filter { Filter }
+import ./flow { Valve }
+import ./trial { Trial }
 
 pub table Stand | letter: Str | first_design: Preset {
   a             | "A"         | :upside_down
@@ -8,20 +11,25 @@ pub table Stand | letter: Str | first_design: Preset {
   c             | "C"         | :pleated
 }
 
-pub type Lab { filters: List<Filter> } where filters.size == 3
+// Everything that a person can do to the lab.
+pub type Command = start_over | set_valve(Valve) | load(Stand, Design)
 
-pub fn Lab.new() -> Lab {
-  Lab {
-    filters: Stand.all.map(stand => {
-      var filter = Filter(stand.first_design.design())
-      filter.set_valve(:forward)
-      filter
-    }),
+pub type Lab { trials: List<Trial> } where trials.size == 3
+
+pub fn Lab.new() -> Lab { Lab { trials: Stand.all.map(stand => Trial(stand.first_design.design())) } }
+
+pub fn Lab.trial(self, stand: Stand) -> read Trial { @trials[Int(stand)] }
+
+pub fn Lab.filter(self, stand: Stand) -> read Filter { @trial(stand).filter }
+
+pub fn Lab.obey(edit self, command: Command) {
+  match command {
+    :start_over => for edit trial in @trials { trial = Trial(trial.filter.bed.design()) }
+    :set_valve(valve) => for edit trial in @trials { trial.set_valve(valve) }
+    :load(stand, design) => @trials[Int(stand)] = Trial(design)
   }
 }
 
-pub fn Lab.filter(self, stand: Stand) -> read Filter { @filters[Int(stand)] }
-
 pub fn Lab.tick(edit self) {
-  for edit filter in @filters { filter.tick() }
+  for edit trial in @trials { trial.tick() }
 }

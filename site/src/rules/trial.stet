@@ -1,0 +1,68 @@
+// A test of one design: a clean bed and a full tank, which pours until it's empty or the bed clogs.
+import ./bed { Design }
+import ./drift { ticks_per_second }
+import ./filter { Filter }
+import ./flow { Valve }
+import ./pores
+
+const clogged_ml_per_second = 0.2
+
+pub table Status | label: Str       | is_finished: Bool {
+  rinsing        | "Rinsing"        | false
+  clear          | "Running clear"  | false
+  cloudy         | "Running cloudy" | false
+  clogged        | "Clogged"        | true
+  emptied        | "Tank empty"     | true
+  backwashing    | "Backwashing"    | false
+}
+
+// A trial is fair until someone interferes with it. `history` has the milliliters of clear water
+// after each second of pouring.
+pub type Trial {
+  pub readonly filter: Filter,
+  pub readonly is_fair: Bool = true,
+  pub readonly history: List<Int> = [0],
+  ticks_poured: Size = 0,
+}
+
+pub fn Trial.new(design: Design) -> Trial {
+  var filter = Filter(design)
+  filter.set_valve(:forward)
+  Trial { filter }
+}
+
+pub fn Trial.status(self) -> Status {
+  if @filter.flow.valve == :reversed { return :backwashing }
+  if @filter.tank_drops == 0 { return :emptied }
+  if @filter.ml_per_second() < clogged_ml_per_second { return :clogged }
+  match @filter.beakers.last_verdict {
+    :rinse => :rinsing
+    :clear => :clear
+    :cloudy => :cloudy
+  }
+}
+
+pub fn Trial.clear_ml(self) -> Int { @filter.beakers.clear.ml() }
+
+// How much of the room in the layers is filled with dirt. A crust on top doesn't count.
+pub fn Trial.percent_used(self) -> Int {
+  porous = @filter.bed.cells.filter(cell => cell.material != :water and cell.material != :clay)
+  if porous.is_empty() { return 0 }
+  porous.sum(cell => pores.capacity - cell.room()) * 100 / (porous.size * pores.capacity)
+}
+
+pub fn Trial.set_valve(edit self, valve: Valve) {
+  if valve != :forward { @is_fair = false }
+  @filter.set_valve(valve)
+}
+
+pub fn Trial.tick(edit self) {
+  is_pouring = not @status().is_finished and @status() != :backwashing
+  @filter.tick()
+  if is_pouring {
+    if @ticks_poured % ticks_per_second == 0 { @history.push(0) }
+    @ticks_poured += 1
+  }
+
+  @history[@history.size - 1] = @clear_ml()
+}
