@@ -1,14 +1,23 @@
-// The page.
-import browser
+// The page. rules/ has the world, draw/ has its shaders, and ui/ has the controls round them.
+import widgets/tooltips
+import ./ui/card { Card }
+import ./ui/controls { Controls }
 import ./ui/session
+import ./ui/stage { Stage }
 
 view Page() {
-  <main>
-    <canvas
-      role="img"
-      aria-label="Muddy water runs through three glass tubes, whose layers trap its colored specks."
-      on.mount={session.draw_on(element)}
-    ></canvas>
-    if session.has_gpu == false { <p>"This page needs WebGPU to show the filters."</p> }
+  <main class="dark">
+    <header class="top">
+      <hgroup>
+        <h1>"The Filter That Clogs"</h1>
+        <p>"Paint layers that use their whole depth before the surface seals."</p>
+      </hgroup>
+      <Controls/>
+    </header>
+    <Stage/>
+    <div class="cards">
+      for reading in session.readings { <Card reading={reading}/> }
+    </div>
+    <tooltips.Tooltips/>
   </main>
 }

@@ -1,4 +1,4 @@
-import test_tabs
+import test_tabs { role, wait }
 import ./looking {
   average, color_at, colors_across, is_amber, is_blue, is_coral, is_violet, open_lab, skip,
   take_picture,
@@ -7,13 +7,16 @@ import ./looking {
 with test_tabs
 
 test "each layer is drawn in its place, under the water and over the bench" {
-  set_time_limit(3m)
+  set_time_limit(5m)
   tab = open_lab()
+  wait(300ms)
+  tab.click("Design of filter C")
+  tab.click(role(:option, "Empty tube"))
   take_picture(tab)
-  [water, cloth, charcoal, sand, grit, gravel] = [11.0, 14.5, 17.0, 21.5, 26.5, 32.5].map(
+  [cloth, charcoal, sand, grit, gravel] = [14.5, 17.0, 21.5, 26.5, 32.5].map(
     y => average(colors_across(tab, :a, y))
   ) else panic("six layers")
-  expect is_blue(water)
+  expect is_blue(color_at(tab, :c, 12.0, 11.0))
   expect cloth.r > 150 and cloth.b > 150
   expect charcoal.r < 60 and charcoal.b < 70
   expect sand.r > 100 and sand.r > sand.b + 20
@@ -24,11 +27,11 @@ test "each layer is drawn in its place, under the water and over the bench" {
 }
 
 test "trapped specks sort into bands of amber, coral and violet, even if the GPU is lost meanwhile" {
-  set_time_limit(3m)
+  set_time_limit(5m)
   tab = open_lab()
   skip(tab, 20s)
   tab.lose_gpu(missing_for: 1s)
-  skip(tab, 6s)
+  wait(5s)
   take_picture(tab)
   expect colors_across(tab, :b, 19.3).count(is_amber) >= 6
   expect colors_across(tab, :b, 24.5).count(is_coral) >= 4
@@ -37,7 +40,7 @@ test "trapped specks sort into bands of amber, coral and violet, even if the GPU
 }
 
 test "the tank drains, and the clear beaker fills" {
-  set_time_limit(3m)
+  set_time_limit(5m)
   tab = open_lab()
   take_picture(tab)
   (full, dry) = (average(colors_across(tab, :b, -6.4)), color_at(tab, :b, 4.0, 47.6))
@@ -50,11 +53,24 @@ test "the tank drains, and the clear beaker fills" {
 }
 
 test "mud clouds the water, and a crust that seals is darkened" {
-  set_time_limit(3m)
+  set_time_limit(5m)
   tab = open_lab()
   skip(tab, 50s)
   for _ in 0..4 { take_picture(tab) }
   expect not is_blue(average(colors_across(tab, :b, 4.0)))
   crust = average(colors_across(tab, :a, 11.5))
   expect 130 > crust.r > crust.b
+}
+
+test "a backwash fills the open water with plumes" {
+  set_time_limit(5m)
+  tab = open_lab()
+  skip(tab, 24s)
+  take_picture(tab)
+  before = average(colors_across(tab, :b, 9.0))
+  skip(tab, 0s)
+  tab.click("Backwash")
+  skip(tab, 8s)
+  take_picture(tab)
+  expect average(colors_across(tab, :b, 9.0)).r > before.r + 20
 }

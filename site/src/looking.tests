@@ -20,7 +20,9 @@ pub fn take_picture(tab: BrowserTab) {
 
 pub fn skip(tab: BrowserTab, time: Duration) {
   tab.set_gpu_drawing(false)
-  wait(time)
+  tab.click("Fast forward")
+  wait(time / 4)
+  tab.click("Fast forward")
 }
 
 // Finds a place on the canvas, given in cells from the top left of a tube. It doesn't use the
@@ -38,7 +40,8 @@ pub fn color_at(tab: BrowserTab, stand: Stand, x: F64, y: F64) -> TestColor {
 
 // The colors of 40 places in a line across a tube.
 pub fn colors_across(tab: BrowserTab, stand: Stand, y: F64) -> List<TestColor> {
-  List.filled_by(40, k => color_at(tab, stand, 2.5 + F64(k) * 0.49, y))
+  ((left, top), (right, _)) = (on_canvas(tab, stand, 2.5, y), on_canvas(tab, stand, 22.1, y))
+  List.filled_by(40, k => tab.color_at(css("canvas"), left + (right - left) * F64(k) / 40.0, top))
 }
 
 pub fn average(colors: [TestColor]) -> TestColor {

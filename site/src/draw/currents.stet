@@ -1,6 +1,8 @@
 // Shows where the water goes, and where it can't.
 import graphics { Grid }
-import shading { Rgba, Vec2, abs, floor, fract, noise, rgb, saturate, smoothstep, transparent, vec2 }
+import shading {
+  Rgba, Vec2, abs, floor, fract, noise, rgb, saturate, smoothstep, transparent, vec2,
+}
 import ./probes { Probe }
 import ./shapes { Pen, coat, luck_at }
 

@@ -58,10 +58,7 @@ pub fn Figure.advance_haze(self, edit frame: Frame, key: Size, seconds: F32) -> 
 // `offset` is how far along the bench the filter stands.
 pub fn Figure.draw(self, edit pass: RenderPass, stain: Texture, offset: F32, pen: Pen) {
   pass.fill(pixel => room.backdrop(pixel.position_2d(), offset, pen))
-  shade_area(edit pass, layout.tube, at => {
-    cloud = haze.color_at(stain, at)
-    tube.water(at, pen).opaque() * (1 - cloud.a) + cloud
-  })
+  shade_area(edit pass, layout.tube, at => haze.over(tube.water(at, pen), stain, at).opaque())
 
   pass.draw_quads(
     @grains,

@@ -2,7 +2,7 @@
 // wisps, which fade. It's only for the eye, and the rules know nothing of it.
 import gpu { Buffer }
 import graphics { Frame, Grid, Texture }
-import shading { Camera2d, Quad, Rgba, Vec2, exp, rgb, smoothstep }
+import shading { Camera2d, Quad, Rgb, Rgba, Vec2, exp, rgb, smoothstep }
 import ../rules/grid
 import ./dirt { Dot }
 import ./layout { tube }
@@ -36,7 +36,8 @@ pub fn advance(
       dot => Quad.square(dot.at, 1.5),
       (pixel, dot) => {
         nearness = smoothstep(0.5, 0, (pixel.uv - 0.5).length()).powi(2)
-        dirt.color_of(dot.grade).opaque() * (nearness * dirt.radius_of(dot.grade) * 2.4 * (1 - kept))
+        dirt.color_of(dot.grade).opaque()
+          * (nearness * dirt.radius_of(dot.grade) * 2.4 * (1 - kept))
       },
     )
   })
@@ -49,4 +50,10 @@ pub fn color_at(haze: Texture, at: Vec2) -> Rgba {
   specks = stain.rgb() / max(stain.a, 0.001)
   silt.mix(specks * 0.75, smoothstep(0.3, 2.2, stain.a) * 0.85).opaque()
     * (0.85 * (1 - exp(stain.a * -1.3)))
+}
+
+// Silt soaks up the blue light behind it. If the two were only mixed, the water would look gray.
+pub fn over(water: Rgb, haze: Texture, at: Vec2) -> Rgb {
+  cloud = color_at(haze, at)
+  water * (1 - cloud.a).powi(3) + cloud.rgb() * 0.85
 }

@@ -16,7 +16,9 @@ pub type Command = start_over | set_valve(Valve) | load(Stand, Design)
 
 pub type Lab { trials: List<Trial> } where trials.size == 3
 
-pub fn Lab.new() -> Lab { Lab { trials: Stand.all.map(stand => Trial(stand.first_design.design())) } }
+pub fn Lab.new() -> Lab {
+  Lab { trials: Stand.all.map(stand => Trial(stand.first_design.design())) }
+}
 
 pub fn Lab.trial(self, stand: Stand) -> read Trial { @trials[Int(stand)] }
 

@@ -4,12 +4,33 @@ import gpu
 import graphics
 import ../draw/scene { Scene }
 import ../rules/drift { ticks_per_second }
-import ../rules/lab { Lab }
+import ../rules/lab { Command, Lab, Stand }
+import ./reading { Reading }
 
+const fast_speed = 4.0
+
+// Figures that changed at every frame would be too quick to read.
+const ms_between_readings = 150.0
+
+// The page opens with the mud already on its way through.
+const head_start_seconds = 4
+
+pub var readings: List<Reading> = []
+pub var is_paused = false
+pub var is_fast = false
 pub var has_gpu: Bool? = none
 var is_gpu_new = false
 var screen: HTMLCanvasElement? = none
 
+// These wait for the next frame.
+var commands: List<Command> = []
+
+pub live is_backwashing = @readings.any(reading => reading.status == :backwashing)
+live speed = if @is_paused { 0.0 } else if @is_fast { fast_speed } else { 1.0 }
+
+pub fn send(command: Command) { @commands.push(command) }
+pub fn toggle_pause() { @is_paused = not @is_paused }
+pub fn toggle_fast() { @is_fast = not @is_fast }
 pub fn draw_on(canvas: HTMLCanvasElement) { @screen = canvas }
 
 // A browser may take its GPU away, as after a long sleep, and then have none for a while.
@@ -29,16 +50,25 @@ task find_gpu {
 // The lab is kept on the CPU, so it outlasts a lost GPU.
 task play {
   var lab = Lab(), scene: Scene? = none
-  var last_frame = await Window.next_frame(), ticks_due = 0.25
+  for _ in 0..head_start_seconds * ticks_per_second { lab.tick() }
+
+  var last_frame = await Window.next_frame(), next_reading = 0.0, ticks_due = 0.25
   loop {
     now = await Window.next_frame()
 
     // A hidden tab gets no frames, so the gap is limited.
-    ticks_due += min(now - last_frame, 100.0) / 1000.0 * ticks_per_second
+    ticks_due += min(now - last_frame, 100.0) / 1000.0 * ticks_per_second * @speed
     last_frame = now
     ticks = ticks_due.to_int_clamped()
     ticks_due -= F64(ticks)
+
+    given = replace(edit @commands, [])
+    for command in given { lab.obey(command) }
     for _ in 0..ticks { lab.tick() }
+    if now >= next_reading or not given.is_empty() {
+      @readings = Stand.all.map(stand => Reading.of(stand, lab.trial(stand)))
+      next_reading = now + ms_between_readings
+    }
 
     if @has_gpu != true { continue }
     if replace(edit @is_gpu_new, false) { scene = Scene(lab) }

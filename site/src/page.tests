@@ -1,0 +1,60 @@
+// Tests of the page's controls and words, which need no GPU.
+import test_tabs { BrowserTab, css, open_blank_tab, role, wait }
+
+with test_tabs
+
+fn open_page() -> BrowserTab {
+  tab = open_blank_tab()
+  tab.resize(1200, 800)
+  tab.set_frame_rate(10)
+  tab.visit("/")
+  wait(300ms)
+  tab
+}
+
+fn choose(tab: BrowserTab, letter: Str, design: Str) {
+  tab.click("Design of filter {letter}")
+  tab.click(role(:option, design))
+  wait(200ms)
+}
+
+// One column of a filter's counts, for coarse, medium and fine specks.
+fn counts(tab: BrowserTab, stand: Str, heading: Str) -> List<Int> {
+  column = tab.texts(css(".stand-{stand} .counts th")).find(heading) else panic("no such column")
+  cells = tab.texts(css(".stand-{stand} .counts td:nth-child({column + 1})"))
+  cells.map(text => text.to_int() else panic("not a count"))
+}
+
+test "the page says if there's no GPU" {
+  expect open_page().is_visible("This page needs WebGPU to show the filters.")
+}
+
+test "a trial runs to its end, and every speck is accounted for" {
+  set_time_limit(5m)
+  tab = open_page()
+  choose(tab, "C", "Empty tube")
+  tab.click("Fast forward")
+  wait(16s)
+  expect tab.texts(css(".state")) == ["Clogged", "Clogged", "Tank empty"]
+  expect tab.texts(css(".clear-ml")) == ["300 mL", "840 mL", "0 mL"]
+  expect tab.texts(css(".waste-ml")) == ["160 mL", "160 mL", "1500 mL"]
+  expect counts(tab, "c", "Poured") == [1500, 4500, 9000]
+  expect counts(tab, "c", "Trapped") == [0, 0, 0] and counts(tab, "c", "Washed") == [0, 0, 0]
+  expect counts(tab, "c", "Suspended").sum() + counts(tab, "c", "Through").sum() == 15_000
+  expect counts(tab, "b", "Through")[..2] == [0, 0]
+}
+
+test "a backwash washes specks out, and a new trial starts from nothing" {
+  set_time_limit(5m)
+  tab = open_page()
+  tab.click("Backwash")
+  wait(2s)
+  expect tab.texts(css(".state")) == ["Backwashing", "Backwashing", "Backwashing"]
+  expect counts(tab, "a", "Washed").all(count => count > 0)
+  tab.click("Pause")
+  tab.click("New trial")
+  choose(tab, "A", "Empty tube")
+  wait(1s)
+  expect counts(tab, "b", "Poured") == [0, 0, 0]
+  expect tab.texts(css(".stand-a .rate")) == ["28.8 mL/s"]
+}

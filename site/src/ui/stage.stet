@@ -1,0 +1,36 @@
+// The canvas, and the words that are chalked on it.
+import browser
+import ../draw/layout { whole }
+import ./reading { Reading }
+import ./session
+
+pub view Stage() {
+  <div class="stage">
+    <canvas
+      role="img"
+      aria-label="Muddy water runs through three glass tubes, whose layers trap its colored specks."
+      on.mount={session.draw_on(element)}
+    ></canvas>
+    <div class="chalk">
+      for reading in session.readings { <Chalk reading={reading}/> }
+    </div>
+    if session.has_gpu == false {
+      <p class="no-gpu alert">"This page needs WebGPU to show the filters."</p>
+    }
+  </div>
+}
+
+// The view box is fitted to its share of the canvas just as the camera is, so places are in cells.
+view Chalk(reading: Reading) {
+  <svg
+    class="stand-{reading.stand.name}"
+    viewBox="{whole.left} {whole.top} {whole.size().x} {whole.size().y}"
+    preserveAspectRatio="xMidYMax meet"
+  >
+    <text class="amount clear-ml" x="6.2" y="43.6">"{reading.clear_ml} mL"</text>
+    <text class="waste-ml" x="17.2" y="43.4">"{reading.waste_ml} mL"</text>
+    <text x="6.5" y="49.9">"clear"</text>
+    <text x="17.5" y="49.9">"rinse + cloudy"</text>
+    <text class="rate" x="21.5" y="39.8">"{reading.ml_per_second.to_fixed(1)} mL/s"</text>
+  </svg>
+}
