@@ -51,10 +51,12 @@ main {
 
 .stage { grid-area: stage; position: relative; overflow: hidden; }
 .stage canvas, .chalk { position: absolute; inset: 0; width: 100%; height: 100%; }
+.stage canvas { cursor: crosshair; touch-action: none; }
 .no-gpu { position: absolute; inset: 1rem 1rem auto; }
 .chalk { display: flex; pointer-events: none; user-select: none; }
 .chalk svg { flex: 1; min-width: 0; height: 100%; }
 .chalk text { font-size: 1.2px; text-anchor: middle; text-rendering: geometricPrecision; fill: var(--chalk); }
+.chalk rect { fill: #ffffff55; }
 .chalk .amount { font-size: 1.75px; font-weight: 700; fill: white; }
 
 /* The cards */
@@ -92,4 +94,47 @@ main {
 /* A narrow card leaves out the total, which is the sum of the other columns. */
 @container (width < 19rem) {
   .counts tr > :nth-child(2) { display: none; }
+}
+
+/* The side panel */
+
+aside {
+  grid-area: side;
+  display: flex;
+  flex-direction: column;
+  gap: 0.9rem;
+  width: 18rem;
+  padding: 0.7rem 0.8rem;
+  overflow-y: auto;
+  border-left: 1px solid var(--rule);
+}
+aside h2 { margin: 0 0 0.35rem; font-size: 0.72rem; letter-spacing: 0.08em; text-transform: uppercase; color: var(--muted-foreground); }
+.materials { display: grid; grid-template-columns: repeat(auto-fill, minmax(10.5rem, 1fr)); margin-bottom: 0.5rem; }
+.material {
+  display: grid;
+  grid-template-columns: auto 1fr;
+  gap: 0 0.6rem;
+  padding: 0.2rem 0.35rem;
+  border-radius: 0.5rem;
+  line-height: 1.15;
+  text-align: left;
+}
+.material:hover { background: var(--rule); }
+.material[aria-pressed="true"] { background: #38bdf826; box-shadow: inset 0 0 0 1px var(--clear); }
+.material small { font-size: 0.72rem; color: var(--muted-foreground); }
+.swatch { grid-row: span 2; width: 1.9rem; height: 1.9rem; border-radius: 0.35rem; }
+.of-gravel { background: radial-gradient(#8b9299, #4d555e 62%, #0a2436 68%) 0 0 / 15px 15px; }
+.of-grit { background: radial-gradient(#7d947d, #44594c 62%, #0a2436 68%) 0 0 / 10px 10px; }
+.of-sand { background: radial-gradient(#c9b283 45%, #5d4f33 70%) 0 0 / 5px 5px; }
+.of-charcoal { background: conic-gradient(#3b4048 20%, #14161a 0 65%, #262a30 0) 0 0 / 7px 7px; }
+.of-cloth { background: repeating-conic-gradient(#d5d7d2 0 25%, #a3a7a3 0 50%) 0 0 / 6px 6px; }
+.of-clay { background: #95593b; }
+.of-water { background: linear-gradient(#1b6790, #0a2436); }
+
+/* A narrow window stacks the parts, and scrolls. */
+@media (width < 62rem) {
+  main { grid-template: "top" auto "stage" min(60vw, 85dvh) "side" auto "cards" auto / minmax(0, 1fr); height: auto; }
+  aside { width: auto; border-left: none; }
+  .cards { flex-wrap: wrap; }
+  .filter-card { flex-basis: 16rem; }
 }

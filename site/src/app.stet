@@ -2,6 +2,7 @@
 import widgets/tooltips
 import ./ui/card { Card }
 import ./ui/controls { Controls }
+import ./ui/palette { Palette }
 import ./ui/session
 import ./ui/stage { Stage }
 
@@ -18,6 +19,9 @@ view Page() {
     <div class="cards">
       for reading in session.readings { <Card reading={reading}/> }
     </div>
+    <aside>
+      <Palette/>
+    </aside>
     <tooltips.Tooltips/>
   </main>
 }

@@ -1,7 +1,7 @@
-import test_tabs { role, wait }
+import test_tabs { css, role, wait }
 import ./looking {
-  average, color_at, colors_across, is_amber, is_blue, is_coral, is_violet, open_lab, skip,
-  take_picture,
+  average, color_at, colors_across, is_amber, is_blue, is_coral, is_violet, on_canvas, open_lab,
+  skip, take_picture,
 }
 
 with test_tabs
@@ -73,4 +73,28 @@ test "a backwash fills the open water with plumes" {
   skip(tab, 8s)
   take_picture(tab)
   expect average(colors_across(tab, :b, 9.0)).r > before.r + 20
+}
+
+test "a stroke of clay is drawn where it's painted, stops the water, and can be undone" {
+  set_time_limit(5m)
+  tab = open_lab()
+  wait(300ms)
+  tab.click("Clay")
+  ((x, top), (_, bottom)) = (on_canvas(tab, :b, 5.0, 20.5), on_canvas(tab, :b, 5.0, 22.5))
+  tab.point_at(css("canvas"), x, top)
+  expect tab.count(css(".stand-b rect")) == 24
+  tab.pointer_down()
+  tab.point_at(css("canvas"), x, bottom)
+  tab.pointer_up()
+  take_picture(tab)
+  (clay, grit) = (average(colors_across(tab, :b, 22.5)), average(colors_across(tab, :b, 23.5)))
+  expect clay.r > clay.g + 30 and grit.r < grit.g + 20
+  expect tab.texts(css(".state")) == ["Rinsing", "Clogged", "Rinsing"]
+  expect tab.has_text(css(".cards"), "Your design")
+
+  tab.set_gpu_drawing(false)
+  tab.click("Undo")
+  wait(300ms)
+  expect tab.texts(css(".state")) == ["Rinsing", "Rinsing", "Rinsing"]
+  expect tab.is_disabled("Undo") and not tab.has_text(css(".cards"), "Your design")
 }

@@ -5,7 +5,8 @@ import ./bed { Bed, Design }
 import ./dice { Dice }
 import ./drift { ticks_per_second }
 import ./flow { Flow, Valve }
-import ./grid
+import ./grid { CellId }
+import ./pores { Material }
 import ./specks { Grade, units_per_cell }
 import ./swirl { Billow, Swirl }
 import ./trapping
@@ -43,6 +44,27 @@ pub fn Filter.set_valve(edit self, valve: Valve) {
   if valve == :reversed { @beakers.rinse_again() }
   is_dry = valve == :forward and @tank_drops == 0
   @flow = Flow.through(@bed.cells, if is_dry { :shut } else { valve })
+}
+
+// Only water can be painted above the bed, where it breaks up a crust.
+pub fn can_paint(cell: CellId, material: Material) -> Bool {
+  material == :water or grid.row_of(cell) >= grid.first_bed_row
+}
+
+// Painting stirs up the dirt in those cells. Returns false if it made no difference.
+pub fn Filter.paint(edit self, cells: [CellId], material: Material) -> Bool {
+  changed = Set.of(
+    cells.filter(
+      cell => can_paint(cell, material)
+        and (@bed.cells[cell].material != material or @bed.cells[cell].load > 0)
+    )
+  )
+  if changed.size == 0 { return false }
+
+  trapping.free_specks_in(edit @bed, cell => changed.has(cell))
+  for cell in changed { @bed.paint(cell, material) }
+  @flow = Flow.through(@bed.cells, @flow.valve)
+  true
 }
 
 pub fn Filter.ml_per_second(self) -> F64 { F64(@flow.rate * ticks_per_second) / drops_per_ml }

@@ -82,3 +82,12 @@ test "dirt first comes up in a plume, and not from the whole width" {
   expect lifted.size > 100
   expect lifted[lifted.size * 4 / 5] - lifted[lifted.size / 5] <= 4
 }
+
+test "a hole in a sealed crust lets the water through again" {
+  set_time_limit(2m)
+  var filter = poured(:upside_down, 60)
+  hole = List.filled_by(16, row => grid.cell_at(5, row))
+  expect not filter.paint(hole[..12], :sand)
+  expect filter.paint(hole, :water)
+  expect filter.ml_per_second() > 5.0
+}

@@ -3,6 +3,8 @@ import ./bed { Design }
 import ./designs { Preset }
 import ./filter { Filter }
 import ./flow { Valve }
+import ./grid { CellId }
+import ./pores { Material }
 import ./trial { Trial }
 
 pub table Stand | letter: Str | first_design: Preset {
@@ -12,7 +14,11 @@ pub table Stand | letter: Str | first_design: Preset {
 }
 
 // Everything that a person can do to the lab.
-pub type Command = start_over | set_valve(Valve) | load(Stand, Design)
+pub type Command =
+  | start_over
+  | set_valve(Valve)
+  | load(Stand, Design)
+  | paint(Stand, List<CellId>, Material)
 
 pub type Lab { trials: List<Trial> } where trials.size == 3
 
@@ -29,6 +35,7 @@ pub fn Lab.obey(edit self, command: Command) {
     :start_over => for edit trial in @trials { trial = Trial(trial.filter.bed.design()) }
     :set_valve(valve) => for edit trial in @trials { trial.set_valve(valve) }
     :load(stand, design) => @trials[Int(stand)] = Trial(design)
+    :paint(stand, cells, material) => @trials[Int(stand)].paint(cells, material)
   }
 }
 

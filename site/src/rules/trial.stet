@@ -3,7 +3,8 @@ import ./bed { Design }
 import ./drift { ticks_per_second }
 import ./filter { Filter }
 import ./flow { Valve }
-import ./pores
+import ./grid { CellId }
+import ./pores { Material }
 
 const clogged_ml_per_second = 0.2
 
@@ -54,6 +55,11 @@ pub fn Trial.percent_used(self) -> Int {
 pub fn Trial.set_valve(edit self, valve: Valve) {
   if valve != :forward { @is_fair = false }
   @filter.set_valve(valve)
+}
+
+// A design may be changed until the first water has been poured on it.
+pub fn Trial.paint(edit self, cells: [CellId], material: Material) {
+  if @filter.paint(cells, material) and @ticks_poured > 0 { @is_fair = false }
 }
 
 pub fn Trial.tick(edit self) {

@@ -1,6 +1,8 @@
 // The canvas, and the words that are chalked on it.
 import browser
 import ../draw/layout { whole }
+import ../rules/grid
+import ./painting
 import ./reading { Reading }
 import ./session
 
@@ -10,6 +12,11 @@ pub view Stage() {
       role="img"
       aria-label="Muddy water runs through three glass tubes, whose layers trap its colored specks."
       on.mount={session.draw_on(element)}
+      on.pointerdown={painting.press(event)}
+      on.pointermove={painting.follow(event)}
+      on.pointerup={painting.release()}
+      on.pointercancel={painting.leave()}
+      on.pointerleave={painting.leave()}
     ></canvas>
     <div class="chalk">
       for reading in session.readings { <Chalk reading={reading}/> }
@@ -32,5 +39,9 @@ view Chalk(reading: Reading) {
     <text x="6.5" y="49.9">"clear"</text>
     <text x="17.5" y="49.9">"rinse + cloudy"</text>
     <text class="rate" x="21.5" y="39.8">"{reading.ml_per_second.to_fixed(1)} mL/s"</text>
+    <text x="2.8" y="39.8">"{reading.percent_used}% full"</text>
+    for cell in painting.cells_under_brush(reading.stand) {
+      <rect x={grid.column_of(cell)} y={grid.row_of(cell)} width="1" height="1" rx="0.2"/>
+    }
   </svg>
 }

@@ -1,0 +1,95 @@
+// The brush, and where the pointer is.
+import shading { vec2 }
+import extra/undo
+import ../draw/layout
+import ../rules/bed { Design }
+import ../rules/brush { Place, Shape }
+import ../rules/filter { can_paint }
+import ../rules/grid { CellId }
+import ../rules/lab { Stand }
+import ../rules/pores { Material }
+import ./session
+
+pub data Spot { stand: Stand, place: Place }
+
+pub var material = Material.sand
+pub var shape = Shape.layer
+pub var spot: Spot? = none
+var is_pressed = false
+var history = undo.History<List<Design>>.new(100)
+
+// The designs as they were when the latest stroke began, until it has been seen to change them.
+var before_stroke: List<Design>? = none
+
+live designs = session.readings.map(reading => reading.design)
+pub live can_undo = @history.can_undo()
+
+pub fn choose_material(chosen: Material) { @material = chosen }
+pub fn choose_shape(chosen: Shape) { @shape = chosen }
+
+// The cells that a press would paint.
+pub fn cells_under_brush(stand: Stand) -> List<CellId> {
+  here = @spot else return []
+  if here.stand != stand { return [] }
+  paint = @material
+  @shape.stroke(here.place, here.place).filter(cell => can_paint(cell, paint))
+}
+
+pub fn press(event: PointerEvent) {
+  if event.button != 0 { return }
+  @spot = locate(event, stand_under(event))
+  @is_pressed = true
+  @before_stroke = @designs
+  follow(event)
+}
+
+// A stroke stays in the filter where it began.
+pub fn follow(event: PointerEvent) {
+  if @is_pressed and @spot is some(last) {
+    here = locate(event, last.stand)
+    paint_cells(last.stand, @shape.stroke(last.place, here.place))
+    @spot = here
+  } else {
+    @spot = locate(event, stand_under(event))
+  }
+}
+
+pub fn release() { @is_pressed = false }
+pub fn leave() { (@spot, @is_pressed) = (none, false) }
+
+fn paint_cells(stand: Stand, cells: List<CellId>) {
+  paint = @material
+  design = @designs.get(Int(stand)) else return
+  changes_design = cells.any(cell => can_paint(cell, paint) and design[cell] != paint)
+  if changes_design and @before_stroke.take() is some(before) { @history.record(before) }
+  session.send(:paint(stand, cells, paint))
+}
+
+pub fn load(stand: Stand, design: Design) {
+  if @designs.get(Int(stand)) != design { @history.record(@designs) }
+  session.send(:load(stand, design))
+}
+
+// Each filter that gets its earlier design back starts a new trial.
+pub fn take_back() {
+  var earlier = copy @designs
+  @history.undo(edit earlier)
+  for index, design in earlier {
+    if design != @designs[index] { session.send(:load(Stand.all[index], design)) }
+  }
+}
+
+fn stand_under(event: PointerEvent) -> Stand {
+  slot = event.x / max(event.width, 1.0) * F64(Stand.all.size)
+  Stand.all[slot.to_int_clamped(0, Stand.all.size - 1)]
+}
+
+fn locate(event: PointerEvent, stand: Stand) -> Spot {
+  share = vec2(F32(event.width) / F32(Stand.all.size), F32(event.height))
+  camera = layout.camera_for(share)
+  within = vec2(F32(event.x), F32(event.y)) / share - vec2(F32(Int(stand)), 0)
+  at = camera.top_left + within * camera.size
+  Spot { stand, place: Place { column: whole_cells(at.x), row: whole_cells(at.y) } }
+}
+
+fn whole_cells(length: F32) -> Int { length.floor().to_int_clamped(-500, 500) }
