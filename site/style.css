@@ -54,7 +54,9 @@ main {
 .stage canvas { cursor: crosshair; touch-action: none; }
 .no-gpu { position: absolute; inset: 1rem 1rem auto; }
 .chalk { display: flex; pointer-events: none; user-select: none; }
-.chalk svg { flex: 1; min-width: 0; height: 100%; }
+.share { position: relative; flex: 1; min-width: 0; }
+.share > svg { width: 100%; height: 100%; }
+.retest { position: absolute; top: 0.5rem; left: 50%; translate: -50%; white-space: nowrap; pointer-events: auto; }
 .chalk text { font-size: 1.2px; text-anchor: middle; text-rendering: geometricPrecision; fill: var(--chalk); }
 .chalk rect { fill: #ffffff55; }
 .chalk .amount { font-size: 1.75px; font-weight: 700; fill: white; }
@@ -92,7 +94,7 @@ main {
 }
 
 /* A narrow card leaves out the total, which is the sum of the other columns. */
-@container (width < 19rem) {
+@container (width < 17.5rem) {
   .counts tr > :nth-child(2) { display: none; }
 }
 
@@ -130,6 +132,13 @@ aside h2 { margin: 0 0 0.35rem; font-size: 0.72rem; letter-spacing: 0.08em; text
 .of-cloth { background: repeating-conic-gradient(#d5d7d2 0 25%, #a3a7a3 0 50%) 0 0 / 6px 6px; }
 .of-clay { background: #95593b; }
 .of-water { background: linear-gradient(#1b6790, #0a2436); }
+
+.hint { margin: 0; font-size: 0.8rem; color: var(--muted-foreground); }
+.chart { display: block; width: 100%; max-width: 26rem; }
+.chart line { stroke: var(--rule); }
+.chart text { font-size: 9px; text-anchor: end; fill: var(--muted-foreground); }
+.chart polyline { fill: none; stroke: var(--stand); stroke-width: 2; stroke-linecap: round; stroke-linejoin: round; }
+.scores button { height: auto; min-height: 1.3rem; font-size: inherit; }
 
 /* A narrow window stacks the parts, and scrolls. */
 @media (width < 62rem) {

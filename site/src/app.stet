@@ -3,6 +3,7 @@ import widgets/tooltips
 import ./ui/card { Card }
 import ./ui/controls { Controls }
 import ./ui/palette { Palette }
+import ./ui/results { Chart, Scores }
 import ./ui/session
 import ./ui/stage { Stage }
 
@@ -21,6 +22,8 @@ view Page() {
     </div>
     <aside>
       <Palette/>
+      <Chart/>
+      <Scores/>
     </aside>
     <tooltips.Tooltips/>
   </main>

@@ -91,6 +91,7 @@ test "a stroke of clay is drawn where it's painted, stops the water, and can be 
   expect clay.r > clay.g + 30 and grit.r < grit.g + 20
   expect tab.texts(css(".state")) == ["Rinsing", "Clogged", "Rinsing"]
   expect tab.has_text(css(".cards"), "Your design")
+  expect tab.texts(css(".retest")) == ["Test B from clean"]
 
   tab.set_gpu_drawing(false)
   tab.click("Undo")

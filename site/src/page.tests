@@ -42,6 +42,14 @@ test "a trial runs to its end, and every speck is accounted for" {
   expect counts(tab, "c", "Trapped") == [0, 0, 0] and counts(tab, "c", "Washed") == [0, 0, 0]
   expect counts(tab, "c", "Suspended").sum() + counts(tab, "c", "Through").sum() == 15_000
   expect counts(tab, "b", "Through")[..2] == [0, 0]
+
+  expect tab.texts(css(".scores td:nth-child(1) button"))
+    == ["Coarse to fine", "Fine to coarse", "Empty tube"]
+  expect tab.texts(css(".scores td:nth-child(2)")) == ["840", "300", "0"]
+  expect tab.attribute(css("polyline.stand-a"), "points")?.ends_with(",64.0") == true
+  tab.click(css(".scores button", text: "Empty tube"))
+  wait(200ms)
+  expect tab.texts(css(".stand-b .rate")) == ["28.8 mL/s"]
 }
 
 test "a backwash washes specks out, and a new trial starts from nothing" {

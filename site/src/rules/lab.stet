@@ -1,10 +1,12 @@
 // The class's three filters, which run side by side.
 import ./bed { Design }
 import ./designs { Preset }
+import ./drift { ticks_per_second }
 import ./filter { Filter }
 import ./flow { Valve }
 import ./grid { CellId }
 import ./pores { Material }
+import ./scores { Score }
 import ./trial { Trial }
 
 pub table Stand | letter: Str | first_design: Preset {
@@ -20,7 +22,8 @@ pub type Command =
   | load(Stand, Design)
   | paint(Stand, List<CellId>, Material)
 
-pub type Lab { trials: List<Trial> } where trials.size == 3
+pub type Lab { trials: List<Trial>, pub readonly scores: List<Score> = [], ticks: Size = 0 }
+  where trials.size == 3
 
 pub fn Lab.new() -> Lab {
   Lab { trials: Stand.all.map(stand => Trial(stand.first_design.design())) }
@@ -41,4 +44,8 @@ pub fn Lab.obey(edit self, command: Command) {
 
 pub fn Lab.tick(edit self) {
   for edit trial in @trials { trial.tick() }
+
+  @ticks += 1
+  if @ticks % ticks_per_second != 0 { return }
+  for trial in @trials { scores.record(edit @scores, trial) }
 }

@@ -5,6 +5,7 @@ import graphics
 import ../draw/scene { Scene }
 import ../rules/drift { ticks_per_second }
 import ../rules/lab { Command, Lab, Stand }
+import ../rules/scores { Score }
 import ./reading { Reading }
 
 const fast_speed = 4.0
@@ -16,6 +17,7 @@ const ms_between_readings = 150.0
 const head_start_seconds = 4
 
 pub var readings: List<Reading> = []
+pub var results: List<Score> = []
 pub var is_paused = false
 pub var is_fast = false
 pub var has_gpu: Bool? = none
@@ -67,6 +69,7 @@ task play {
     for _ in 0..ticks { lab.tick() }
     if now >= next_reading or not given.is_empty() {
       @readings = Stand.all.map(stand => Reading.of(stand, lab.trial(stand)))
+      if @results != lab.scores { @results = lab.scores }
       next_reading = now + ms_between_readings
     }
 

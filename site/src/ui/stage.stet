@@ -19,7 +19,20 @@ pub view Stage() {
       on.pointerleave={painting.leave()}
     ></canvas>
     <div class="chalk">
-      for reading in session.readings { <Chalk reading={reading}/> }
+      for reading in session.readings {
+        <div class="share">
+          <Chalk reading={reading}/>
+          if not reading.is_fair and reading.status != :backwashing {
+            <button
+              class="primary small retest"
+              data-tip="It was changed mid-trial, so this run won't be scored"
+              on.click={painting.load(reading.stand, reading.design)}
+            >
+              "Test {reading.stand.letter} from clean"
+            </button>
+          }
+        </div>
+      }
     </div>
     if session.has_gpu == false {
       <p class="no-gpu alert">"This page needs WebGPU to show the filters."</p>
