@@ -55,8 +55,10 @@ test "a trial runs to its end, and every speck is accounted for" {
 test "a backwash washes specks out, and a new trial starts from nothing" {
   set_time_limit(5m)
   tab = open_page()
+  expect tab.attribute("Run by itself", "aria-pressed") == "true"
   tab.click("Backwash")
   wait(2s)
+  expect tab.attribute("Run by itself", "aria-pressed") == "false"
   expect tab.texts(css(".state")) == ["Backwashing", "Backwashing", "Backwashing"]
   expect counts(tab, "a", "Washed").all(count => count > 0)
   tab.click("Pause")

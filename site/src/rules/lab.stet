@@ -1,5 +1,6 @@
 // The class's three filters, which run side by side.
 import ./bed { Design }
+import ./demo { Demo }
 import ./designs { Preset }
 import ./drift { ticks_per_second }
 import ./filter { Filter }
@@ -17,13 +18,18 @@ pub table Stand | letter: Str | first_design: Preset {
 
 // Everything that a person can do to the lab.
 pub type Command =
+  | toggle_demo
   | start_over
   | set_valve(Valve)
   | load(Stand, Design)
   | paint(Stand, List<CellId>, Material)
 
-pub type Lab { trials: List<Trial>, pub readonly scores: List<Score> = [], ticks: Size = 0 }
-  where trials.size == 3
+pub type Lab {
+  trials: List<Trial>,
+  pub readonly scores: List<Score> = [],
+  pub readonly demo: Demo? = Demo {},
+  ticks: Size = 0,
+} where trials.size == 3
 
 pub fn Lab.new() -> Lab {
   Lab { trials: Stand.all.map(stand => Trial(stand.first_design.design())) }
@@ -34,7 +40,10 @@ pub fn Lab.trial(self, stand: Stand) -> read Trial { @trials[Int(stand)] }
 pub fn Lab.filter(self, stand: Stand) -> read Filter { @trial(stand).filter }
 
 pub fn Lab.obey(edit self, command: Command) {
+  // Any other command means that a person has taken over.
+  @demo = if command is :toggle_demo and @demo is none { Demo {} } else { none }
   match command {
+    :toggle_demo => {}
     :start_over => for edit trial in @trials { trial = Trial(trial.filter.bed.design()) }
     :set_valve(valve) => for edit trial in @trials { trial.set_valve(valve) }
     :load(stand, design) => @trials[Int(stand)] = Trial(design)
@@ -48,4 +57,5 @@ pub fn Lab.tick(edit self) {
   @ticks += 1
   if @ticks % ticks_per_second != 0 { return }
   for trial in @trials { scores.record(edit @scores, trial) }
+  if edit @demo is some(running) { running.advance(edit @trials) }
 }

@@ -44,5 +44,14 @@ pub view Controls() {
     >
       <Icon name={icons.fast_forward}/>
     </button>
+    <button
+      class="ghost icon"
+      aria-label="Run by itself"
+      data-tip="Run by itself"
+      aria-pressed={session.is_demo}
+      on.click={session.send(:toggle_demo)}
+    >
+      <Icon name={icons.repeat}/>
+    </button>
   </div>
 }

@@ -18,6 +18,7 @@ const head_start_seconds = 4
 
 pub var readings: List<Reading> = []
 pub var results: List<Score> = []
+pub var is_demo = true
 pub var is_paused = false
 pub var is_fast = false
 pub var has_gpu: Bool? = none
@@ -70,6 +71,7 @@ task play {
     if now >= next_reading or not given.is_empty() {
       @readings = Stand.all.map(stand => Reading.of(stand, lab.trial(stand)))
       if @results != lab.scores { @results = lab.scores }
+      @is_demo = lab.demo is not none
       next_reading = now + ms_between_readings
     }
 
