@@ -45,13 +45,24 @@ main {
 .top h1 { margin: 0; font: italic 600 1.35rem Georgia, serif; }
 .top p { margin: 0; }
 .controls { display: flex; flex-wrap: wrap; gap: 0.4rem; align-items: center; }
-.controls .icon[aria-pressed="true"] { color: var(--panel); background: var(--clear); }
+.controls > [aria-pressed="true"] { color: var(--panel); background: var(--clear); }
 
 /* The stage */
 
 .stage { grid-area: stage; position: relative; overflow: hidden; }
 .stage canvas, .chalk { position: absolute; inset: 0; width: 100%; height: 100%; }
 .stage canvas { cursor: crosshair; touch-action: none; }
+.caption {
+  position: absolute;
+  inset: 0.4rem 0 auto;
+  width: fit-content;
+  margin: 0 auto;
+  padding: 0.35rem 0.9rem;
+  border: 1px solid #c9a35c;
+  border-radius: 1rem;
+  background: var(--panel);
+  pointer-events: none;
+}
 .no-gpu { position: absolute; inset: 1rem 1rem auto; }
 .chalk { display: flex; pointer-events: none; user-select: none; }
 .share { position: relative; flex: 1; min-width: 0; }

@@ -2,6 +2,7 @@
 import widgets/tooltips
 import ./ui/card { Card }
 import ./ui/controls { Controls }
+import ./ui/inspecting { Instruments }
 import ./ui/palette { Palette }
 import ./ui/results { Chart, Scores }
 import ./ui/session
@@ -22,6 +23,7 @@ view Page() {
     </div>
     <aside>
       <Palette/>
+      <Instruments/>
       <Chart/>
       <Scores/>
     </aside>

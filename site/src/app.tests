@@ -99,3 +99,19 @@ test "a stroke of clay is drawn where it's painted, stops the water, and can be 
   expect tab.texts(css(".state")) == ["Rinsing", "Rinsing", "Rinsing"]
   expect tab.is_disabled("Undo") and not tab.has_text(css(".cards"), "Your design")
 }
+
+test "the magnifier enlarges what it's over and describes it, and doesn't paint" {
+  set_time_limit(5m)
+  tab = open_lab()
+  tab.click("Pause")
+  tab.click("New trial")
+  tab.click("Magnifier")
+  (x, y) = on_canvas(tab, :b, 12.0, 34.5)
+  tab.point_at(css("canvas"), x, y)
+  tab.pointer_down()
+  take_picture(tab)
+  expect tab.is_visible("Cloth, 0% full. Its pores are 80 µm, and fine specks (40 µm) still fit.")
+
+  // Without the lens, there's charcoal here.
+  expect average(colors_across(tab, :b, 31.0)).r > 120
+}

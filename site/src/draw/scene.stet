@@ -5,6 +5,7 @@ import shading { black, vec2 }
 import ../rules/lab { Lab, Stand }
 import ./figure { Figure }
 import ./layout
+import ./lens { Lens }
 import ./shapes { Pen }
 
 pub type Scene { figures: List<Figure>, time: F64 = 0.0 }
@@ -14,7 +15,7 @@ pub fn Scene.new(lab: Lab) -> Scene {
 }
 
 // `seconds` is how far the lab has moved on since the last picture.
-pub fn Scene.draw(edit self, canvas: HTMLCanvasElement, lab: Lab, seconds: F64) {
+pub fn Scene.draw(edit self, canvas: HTMLCanvasElement, lab: Lab, seconds: F64, held: Lens?) {
   // The shaders' clock starts over now and then, before an F32 would get too coarse for it.
   @time = (@time + seconds).floor_mod(1000.0)
   var frame = Frame.new(canvas)
@@ -26,6 +27,8 @@ pub fn Scene.draw(edit self, canvas: HTMLCanvasElement, lab: Lab, seconds: F64) 
   (width, height, count) = (frame.width, frame.height, Stand.all.size)
   camera = layout.camera_for(vec2(F32(width) / F32(count), F32(height)))
   pen = Pen { time: F32(@time), pixel: camera.size.y / F32(height) }
+  close_up =
+    held.map(it => it.look_at(edit frame, @figures[Int(it.stand)], stains[Int(it.stand)], pen))
   frame.render_to_screen(black, (edit pass) => {
     pass.camera = camera
     for slot, stand in Stand.all {
@@ -33,6 +36,13 @@ pub fn Scene.draw(edit self, canvas: HTMLCanvasElement, lab: Lab, seconds: F64) 
       if left == right { continue }
       pass.set_viewport(left, 0, right - left, height)
       @figures[Int(stand)].draw(edit pass, stains[slot], F32(slot) * camera.size.x, pen)
+    }
+
+    // The lens may overlap the next filter, so it's drawn on the whole canvas.
+    if held is some(it) and close_up is some(picture) {
+      pass.set_viewport(0, 0, width, height)
+      pass.camera.size.x *= F32(count)
+      lens.draw(edit pass, it.at + vec2(F32(Int(it.stand)) * camera.size.x, 0), picture, pen)
     }
   })
 }

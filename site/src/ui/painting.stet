@@ -1,5 +1,5 @@
 // The brush, and where the pointer is.
-import shading { vec2 }
+import shading { Vec2, vec2 }
 import extra/undo
 import ../draw/layout
 import ../rules/bed { Design }
@@ -8,9 +8,10 @@ import ../rules/filter { can_paint }
 import ../rules/grid { CellId }
 import ../rules/lab { Stand }
 import ../rules/pores { Material }
+import ./inspecting
 import ./session
 
-pub data Spot { stand: Stand, place: Place }
+pub data Spot { stand: Stand, at: Vec2, place: Place }
 
 pub var material = Material.sand
 pub var shape = Shape.layer
@@ -24,13 +25,20 @@ var before_stroke: List<Design>? = none
 live designs = session.readings.map(reading => reading.design)
 pub live can_undo = @history.can_undo()
 
-pub fn choose_material(chosen: Material) { @material = chosen }
-pub fn choose_shape(chosen: Shape) { @shape = chosen }
+pub fn choose_material(chosen: Material) {
+  @material = chosen
+  inspecting.put_lens_down()
+}
+
+pub fn choose_shape(chosen: Shape) {
+  @shape = chosen
+  inspecting.put_lens_down()
+}
 
 // The cells that a press would paint.
 pub fn cells_under_brush(stand: Stand) -> List<CellId> {
   here = @spot else return []
-  if here.stand != stand { return [] }
+  if here.stand != stand or inspecting.is_magnifying { return [] }
   paint = @material
   @shape.stroke(here.place, here.place).filter(cell => can_paint(cell, paint))
 }
@@ -38,7 +46,7 @@ pub fn cells_under_brush(stand: Stand) -> List<CellId> {
 pub fn press(event: PointerEvent) {
   if event.button != 0 { return }
   @spot = locate(event, stand_under(event))
-  @is_pressed = true
+  @is_pressed = not inspecting.is_magnifying
   @before_stroke = @designs
   follow(event)
 }
@@ -89,7 +97,7 @@ fn locate(event: PointerEvent, stand: Stand) -> Spot {
   camera = layout.camera_for(share)
   within = vec2(F32(event.x), F32(event.y)) / share - vec2(F32(Int(stand)), 0)
   at = camera.top_left + within * camera.size
-  Spot { stand, place: Place { column: whole_cells(at.x), row: whole_cells(at.y) } }
+  Spot { stand, at, place: Place { column: whole_cells(at.x), row: whole_cells(at.y) } }
 }
 
 fn whole_cells(length: F32) -> Int { length.floor().to_int_clamped(-500, 500) }

@@ -6,6 +6,7 @@ import ../draw/scene { Scene }
 import ../rules/drift { ticks_per_second }
 import ../rules/lab { Command, Lab, Stand }
 import ../rules/scores { Score }
+import ./inspecting
 import ./reading { Reading }
 
 const fast_speed = 4.0
@@ -18,6 +19,7 @@ const head_start_seconds = 4
 
 pub var readings: List<Reading> = []
 pub var results: List<Score> = []
+pub var caption: Text? = none
 pub var is_demo = true
 pub var is_paused = false
 pub var is_fast = false
@@ -72,6 +74,7 @@ task play {
       @readings = Stand.all.map(stand => Reading.of(stand, lab.trial(stand)))
       if @results != lab.scores { @results = lab.scores }
       @is_demo = lab.demo is not none
+      @caption = inspecting.caption_for(lab)
       next_reading = now + ms_between_readings
     }
 
@@ -79,7 +82,7 @@ task play {
     if replace(edit @is_gpu_new, false) { scene = Scene(lab) }
     if @screen is some(canvas) and edit scene is some(picture) {
       graphics.resize_to_display(canvas)
-      picture.draw(canvas, lab, F64(ticks) / ticks_per_second)
+      picture.draw(canvas, lab, F64(ticks) / ticks_per_second, inspecting.held_lens)
     }
   }
 }

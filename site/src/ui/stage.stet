@@ -34,6 +34,7 @@ pub view Stage() {
         </div>
       }
     </div>
+    if session.caption is some(words) { <p class="caption">{words}</p> }
     if session.has_gpu == false {
       <p class="no-gpu alert">"This page needs WebGPU to show the filters."</p>
     }
