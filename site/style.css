@@ -145,6 +145,7 @@ aside h2 { margin: 0 0 0.35rem; font-size: 0.72rem; letter-spacing: 0.08em; text
 .of-water { background: linear-gradient(#1b6790, #0a2436); }
 
 .hint { margin: 0; font-size: 0.8rem; color: var(--muted-foreground); }
+.legend { display: flex; gap: 0.9rem; margin: 0.4rem 0 0.2rem; }
 .chart { display: block; width: 100%; max-width: 26rem; }
 .chart line { stroke: var(--rule); }
 .chart text { font-size: 9px; text-anchor: end; fill: var(--muted-foreground); }

@@ -115,3 +115,14 @@ test "the magnifier enlarges what it's over and describes it, and doesn't paint"
   // Without the lens, there's charcoal here.
   expect average(colors_across(tab, :b, 31.0)).r > 120
 }
+
+test "the X-ray colors each layer by what fits through it, and shows streamlines" {
+  set_time_limit(5m)
+  tab = open_lab()
+  tab.click("X-ray")
+  take_picture(tab)
+  expect tab.texts(css(".legend span")) == ["300 µm", "120 µm", "40 µm"]
+  expect colors_across(tab, :a, 33.5).count(is_amber) >= 12
+  expect colors_across(tab, :a, 14.5).count(is_violet) >= 12
+  expect 3 <= colors_across(tab, :a, 5.5).count(color => color.g > 70) <= 20
+}

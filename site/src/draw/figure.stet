@@ -14,6 +14,7 @@ import ./probes { Probe }
 import ./room
 import ./shapes { Pen, shade_area }
 import ./tube
+import ./xray
 
 // What the GPU has been told about a filter.
 pub type Figure {
@@ -58,6 +59,13 @@ pub fn Figure.advance_haze(self, edit frame: Frame, key: Size, seconds: F32) -> 
 // `offset` is how far along the bench the filter stands.
 pub fn Figure.draw(self, edit pass: RenderPass, stain: Texture, offset: F32, pen: Pen) {
   pass.fill(pixel => room.backdrop(pixel.position_2d(), offset, pen))
+  if pen.is_xray { @draw_pores(edit pass, pen) } else { @draw_contents(edit pass, stain, pen) }
+  shade_area(edit pass, layout.tube.grown(1.5), at => tube.walls(at, pen))
+  shade_area(edit pass, glassware.upper_area, at => @glassware.upper(at, pen))
+  shade_area(edit pass, glassware.lower_area, at => @glassware.lower(at, pen))
+}
+
+fn Figure.draw_contents(self, edit pass: RenderPass, stain: Texture, pen: Pen) {
   shade_area(edit pass, layout.tube, at => haze.over(tube.water(at, pen), stain, at).opaque())
 
   pass.draw_quads(
@@ -73,9 +81,13 @@ pub fn Figure.draw(self, edit pass: RenderPass, stain: Texture, offset: F32, pen
   })
 
   draw_dots(edit pass, @suspended, pen, is_suspended: true)
-  shade_area(edit pass, layout.tube.grown(1.5), at => tube.walls(at, pen))
-  shade_area(edit pass, glassware.upper_area, at => @glassware.upper(at, pen))
-  shade_area(edit pass, glassware.lower_area, at => @glassware.lower(at, pen))
+}
+
+fn Figure.draw_pores(self, edit pass: RenderPass, pen: Pen) {
+  shade_area(edit pass, layout.tube, at => {
+    lines = currents.streamlines(@cells, at, @traveled, pen)
+    xray.color_at(@cells, at, pen).opaque() * (1 - lines.a) + lines * 1.3
+  })
 }
 
 fn draw_dots(edit pass: RenderPass, dots: Buffer<Dot>, pen: Pen, is_suspended: Bool) {

@@ -15,7 +15,14 @@ pub fn Scene.new(lab: Lab) -> Scene {
 }
 
 // `seconds` is how far the lab has moved on since the last picture.
-pub fn Scene.draw(edit self, canvas: HTMLCanvasElement, lab: Lab, seconds: F64, held: Lens?) {
+pub fn Scene.draw(
+  edit self,
+  canvas: HTMLCanvasElement,
+  lab: Lab,
+  seconds: F64,
+  held: Lens?,
+  is_xray: Bool,
+) {
   // The shaders' clock starts over now and then, before an F32 would get too coarse for it.
   @time = (@time + seconds).floor_mod(1000.0)
   var frame = Frame.new(canvas)
@@ -26,7 +33,7 @@ pub fn Scene.draw(edit self, canvas: HTMLCanvasElement, lab: Lab, seconds: F64, 
 
   (width, height, count) = (frame.width, frame.height, Stand.all.size)
   camera = layout.camera_for(vec2(F32(width) / F32(count), F32(height)))
-  pen = Pen { time: F32(@time), pixel: camera.size.y / F32(height) }
+  pen = Pen { time: F32(@time), pixel: camera.size.y / F32(height), is_xray }
   close_up =
     held.map(it => it.look_at(edit frame, @figures[Int(it.stand)], stains[Int(it.stand)], pen))
   frame.render_to_screen(black, (edit pass) => {

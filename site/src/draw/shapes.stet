@@ -28,8 +28,9 @@ pub fn distance_to_line(at: Vec2, from: Vec2, to: Vec2) -> F32 {
   (at - from.mix(to, along)).length()
 }
 
-// What every shader needs to know: the seconds that have passed, and a pixel's size in cells.
-pub data Pen { time: F32, pixel: F32 }
+// What every shader needs to know: the seconds that have passed, a pixel's size in cells, and
+// whether to show the pores in place of the grains.
+pub data Pen { time: F32, pixel: F32, is_xray: Bool }
 
 // How much of a pixel a shape covers.
 pub fn Pen.inside(self, distance: F32) -> F32 { smoothstep(@pixel * 0.7, @pixel * -0.7, distance) }

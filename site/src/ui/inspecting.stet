@@ -8,6 +8,7 @@ import ../rules/specks { Grade }
 import ./painting
 
 pub var is_magnifying = false
+pub var is_xray = false
 
 pub live held_lens = if @is_magnifying and painting.spot is some(spot) {
   some(Lens { stand: spot.stand, at: spot.at })
@@ -46,6 +47,19 @@ pub view Instruments() {
       <button aria-pressed={@is_magnifying} on.click={@is_magnifying = not @is_magnifying}>
         <Icon name={icons.search}/>"Magnifier"
       </button>
+      <button aria-pressed={@is_xray} on.click={@is_xray = not @is_xray}>
+        <Icon name={icons.scan}/>"X-ray"
+      </button>
     </div>
+    <p class="hint legend">
+      for grade in Grade.all {
+        <span class="speck {grade.name}">"{grade.diameter} µm"</span>
+      }
+    </p>
+    if @is_xray {
+      <p class="hint">
+        "Each cell has the color of the widest speck that fits it. The lines follow the water."
+      </p>
+    }
   </section>
 }

@@ -82,7 +82,13 @@ task play {
     if replace(edit @is_gpu_new, false) { scene = Scene(lab) }
     if @screen is some(canvas) and edit scene is some(picture) {
       graphics.resize_to_display(canvas)
-      picture.draw(canvas, lab, F64(ticks) / ticks_per_second, inspecting.held_lens)
+      picture.draw(
+        canvas,
+        lab,
+        F64(ticks) / ticks_per_second,
+        inspecting.held_lens,
+        inspecting.is_xray,
+      )
     }
   }
 }
