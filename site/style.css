@@ -69,6 +69,8 @@ main {
 .share > svg { width: 100%; height: 100%; }
 .retest { position: absolute; top: 0.5rem; left: 50%; translate: -50%; white-space: nowrap; pointer-events: auto; }
 .chalk text { font-size: 1.2px; text-anchor: middle; text-rendering: geometricPrecision; fill: var(--chalk); }
+.chalk text { paint-order: stroke; stroke: #0d181bb0; stroke-width: 0.25; stroke-linejoin: round; }
+.chalk line { stroke: var(--chalk); stroke-width: 0.12; stroke-dasharray: 0.5; }
 .chalk rect { fill: #ffffff55; }
 .chalk .amount { font-size: 1.75px; font-weight: 700; fill: white; }
 

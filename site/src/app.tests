@@ -82,7 +82,7 @@ test "a stroke of clay is drawn where it's painted, stops the water, and can be 
   tab.click("Clay")
   ((x, top), (_, bottom)) = (on_canvas(tab, :b, 5.0, 20.5), on_canvas(tab, :b, 5.0, 22.5))
   tab.point_at(css("canvas"), x, top)
-  expect tab.count(css(".stand-b rect")) == 24
+  expect tab.count(css(".stand-b rect")) == 24 and tab.is_visible("Layers go below this line")
   tab.pointer_down()
   tab.point_at(css("canvas"), x, bottom)
   tab.pointer_up()

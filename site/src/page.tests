@@ -46,6 +46,7 @@ test "a trial runs to its end, and every speck is accounted for" {
   expect tab.texts(css(".scores td:nth-child(1) button"))
     == ["Coarse to fine", "Fine to coarse", "Empty tube"]
   expect tab.texts(css(".scores td:nth-child(2)")) == ["840", "300", "0"]
+  expect not tab.overflows_horizontally(css(".scores"))
   expect tab.attribute(css("polyline.stand-a"), "points")?.ends_with(",64.0") == true
   tab.click(css(".scores button", text: "Empty tube"))
   wait(200ms)

@@ -2,6 +2,7 @@
 import browser
 import ../draw/layout { whole }
 import ../rules/grid
+import ./inspecting
 import ./painting
 import ./reading { Reading }
 import ./session
@@ -54,6 +55,10 @@ view Chalk(reading: Reading) {
     <text x="17.5" y="49.9">"rinse + cloudy"</text>
     <text class="rate" x="21.5" y="39.8">"{reading.ml_per_second.to_fixed(1)} mL/s"</text>
     <text x="2.8" y="39.8">"{reading.percent_used}% full"</text>
+    if painting.spot?.stand == reading.stand and not inspecting.is_magnifying {
+      <line x2={grid.columns} y1={grid.first_bed_row} y2={grid.first_bed_row}/>
+      <text x="12" y={grid.first_bed_row - 1}>"Layers go below this line"</text>
+    }
     for cell in painting.cells_under_brush(reading.stand) {
       <rect x={grid.column_of(cell)} y={grid.row_of(cell)} width="1" height="1" rx="0.2"/>
     }
