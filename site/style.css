@@ -49,7 +49,8 @@ main {
 
 /* The stage */
 
-.stage { grid-area: stage; position: relative; overflow: hidden; }
+.filter-tabs { display: none; }
+.stage { grid-area: stage; position: relative; margin: 0; padding: 0; overflow: hidden; }
 .stage canvas, .chalk { position: absolute; inset: 0; width: 100%; height: 100%; }
 .stage canvas { cursor: crosshair; touch-action: none; }
 .caption {
@@ -160,4 +161,18 @@ aside h2 { margin: 0 0 0.35rem; font-size: 0.72rem; letter-spacing: 0.08em; text
   aside { width: auto; border-left: none; }
   .cards { flex-wrap: wrap; }
   .filter-card { flex-basis: 16rem; }
+}
+
+/* A phone slides the stage along, to show one filter at a time. */
+@media (width < 36rem) {
+  main { grid-template: "top" auto "tabs" auto "stage" max(62dvh, 24rem) "cards" auto "side" auto / minmax(0, 1fr); }
+  .top { padding: 0.4rem 0.5rem; }
+  .top p, .top button:not(.icon) svg { display: none; }
+  .top .controls { gap: 0.15rem; }
+  .filter-tabs { grid-area: tabs; display: flex; justify-content: center; }
+  .stage canvas, .chalk { left: var(--slide); width: 300%; max-width: none; }
+  .showing-a { --slide: 0; }
+  .showing-b { --slide: -100%; }
+  .showing-c { --slide: -200%; }
+  .filter-card:not(.showing-a .stand-a, .showing-b .stand-b, .showing-c .stand-c) { display: none; }
 }

@@ -1,5 +1,7 @@
 // The page. rules/ has the world, draw/ has its shaders, and ui/ has the controls round them.
+import widgets/tabs
 import widgets/tooltips
+import ./rules/lab { Stand }
 import ./ui/card { Card }
 import ./ui/controls { Controls }
 import ./ui/inspecting { Instruments }
@@ -9,7 +11,10 @@ import ./ui/session
 import ./ui/stage { Stage }
 
 view Page() {
-  <main class="dark">
+  // A phone only has room for one filter at a time.
+  var shown = Stand.b
+
+  <main class="dark showing-{@shown.name}">
     <header class="top">
       <hgroup>
         <h1>"The Filter That Clogs"</h1>
@@ -17,6 +22,9 @@ view Page() {
       </hgroup>
       <Controls/>
     </header>
+    <tabs.Tabs id="filters" class="filter-tabs" aria-label="Filter to show" items={Stand.all} selected={@shown} on.select={@shown = value}>
+      view label(stand) { "Show {stand.letter}" }
+    </tabs.Tabs>
     <Stage/>
     <div class="cards">
       for reading in session.readings { <Card reading={reading}/> }

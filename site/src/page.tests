@@ -69,3 +69,13 @@ test "a backwash washes specks out, and a new trial starts from nothing" {
   expect counts(tab, "b", "Poured") == [0, 0, 0]
   expect tab.texts(css(".stand-a .rate")) == ["28.8 mL/s"]
 }
+
+test "a phone shows one filter at a time" {
+  set_time_limit(2m)
+  tab = open_page()
+  tab.resize(390, 800)
+  tab.click("Show C")
+  expect tab.texts(css(".letter")) == ["C"]
+  expect tab.bounding_box(css(".chalk .stand-c")).x.abs() < 1.0
+  expect not tab.overflows_horizontally(css("html"))
+}

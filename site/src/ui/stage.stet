@@ -1,5 +1,6 @@
 // The canvas, and the words that are chalked on it.
 import browser
+import widgets/tabs
 import ../draw/layout { whole }
 import ../rules/grid
 import ./inspecting
@@ -8,7 +9,7 @@ import ./reading { Reading }
 import ./session
 
 pub view Stage() {
-  <div class="stage">
+  <tabs.Panel id="filters" class="stage">
     <canvas
       role="img"
       aria-label="Muddy water runs through three glass tubes, whose layers trap its colored specks."
@@ -39,7 +40,7 @@ pub view Stage() {
     if session.has_gpu == false {
       <p class="no-gpu alert">"This page needs WebGPU to show the filters."</p>
     }
-  </div>
+  </tabs.Panel>
 }
 
 // The view box is fitted to its share of the canvas just as the camera is, so places are in cells.
