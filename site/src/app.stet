@@ -22,7 +22,14 @@ view Page() {
       </hgroup>
       <Controls/>
     </header>
-    <tabs.Tabs id="filters" class="filter-tabs" aria-label="Filter to show" items={Stand.all} selected={@shown} on.select={@shown = value}>
+    <tabs.Tabs
+      id="filters"
+      class="filter-tabs"
+      aria-label="Filter to show"
+      items={Stand.all}
+      selected={@shown}
+      on.select={@shown = value}
+    >
       view label(stand) { "Show {stand.letter}" }
     </tabs.Tabs>
     <Stage/>

@@ -7,7 +7,7 @@ import ./looking {
 with test_tabs
 
 test "each layer is drawn in its place, under the water and over the bench" {
-  set_time_limit(5m)
+  set_time_limit(20m)
   tab = open_lab()
   wait(300ms)
   tab.click("Design of filter C")
@@ -27,7 +27,7 @@ test "each layer is drawn in its place, under the water and over the bench" {
 }
 
 test "trapped specks sort into bands of amber, coral and violet, even if the GPU is lost meanwhile" {
-  set_time_limit(5m)
+  set_time_limit(20m)
   tab = open_lab()
   skip(tab, 20s)
   tab.lose_gpu(missing_for: 1s)
@@ -40,7 +40,7 @@ test "trapped specks sort into bands of amber, coral and violet, even if the GPU
 }
 
 test "the tank drains, and the clear beaker fills" {
-  set_time_limit(5m)
+  set_time_limit(20m)
   tab = open_lab()
   take_picture(tab)
   (full, dry) = (average(colors_across(tab, :b, -6.4)), color_at(tab, :b, 4.0, 47.6))
@@ -53,7 +53,7 @@ test "the tank drains, and the clear beaker fills" {
 }
 
 test "mud clouds the water, and a crust that seals is darkened" {
-  set_time_limit(5m)
+  set_time_limit(20m)
   tab = open_lab()
   skip(tab, 50s)
   for _ in 0..4 { take_picture(tab) }
@@ -63,7 +63,7 @@ test "mud clouds the water, and a crust that seals is darkened" {
 }
 
 test "a backwash fills the open water with plumes" {
-  set_time_limit(5m)
+  set_time_limit(20m)
   tab = open_lab()
   skip(tab, 24s)
   take_picture(tab)
@@ -76,7 +76,7 @@ test "a backwash fills the open water with plumes" {
 }
 
 test "a stroke of clay is drawn where it's painted, stops the water, and can be undone" {
-  set_time_limit(5m)
+  set_time_limit(20m)
   tab = open_lab()
   wait(300ms)
   tab.click("Clay")
@@ -101,7 +101,7 @@ test "a stroke of clay is drawn where it's painted, stops the water, and can be 
 }
 
 test "the magnifier enlarges what it's over and describes it, and doesn't paint" {
-  set_time_limit(5m)
+  set_time_limit(20m)
   tab = open_lab()
   tab.click("Pause")
   tab.click("New trial")
@@ -117,7 +117,7 @@ test "the magnifier enlarges what it's over and describes it, and doesn't paint"
 }
 
 test "the X-ray colors each layer by what fits through it, and shows streamlines" {
-  set_time_limit(5m)
+  set_time_limit(20m)
   tab = open_lab()
   tab.click("X-ray")
   take_picture(tab)

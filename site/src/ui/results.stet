@@ -57,7 +57,9 @@ pub view Scores() {
   })
 
   live columns = [
-    column("name", "Design", width: 104), column("clear_ml", "Clear mL", width: 80), column("percent_used", "% full", width: 60),
+    column("name", "Design", width: 104),
+    column("clear_ml", "Clear mL", width: 80),
+    column("percent_used", "% full", width: 60),
   ]
   live table =
     data_table.table(@rows, row => row.name, @columns, default_sort: "-clear_ml", is_paged: false)
