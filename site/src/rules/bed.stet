@@ -36,6 +36,11 @@ spec fn bulk_in(cell: Int, speck: Speck) -> Int {
   if speck.cell() == cell { speck.grade.bulk } else { 0 }
 }
 
+// Whether no speck has come into the tube or left it since then.
+pub spec fn Bed.has_totals_of(self, earlier: Bed) -> Bool {
+  @poured == earlier.poured and @through == earlier.through and @washed_out == earlier.washed_out
+}
+
 pub fn Bed.new(design: Design) -> Bed { Bed { cells: design.map(material => Cell { material }) } }
 
 pub fn Bed.design(self) -> Design { @cells.map(cell => cell.material) }
@@ -96,6 +101,17 @@ pub fn Bed.slide(edit self, index: Size, side: Side, stride: Stride) -> Move {
   // Nothing reaches the beaker but from the bottom row.
   claim @through == old @through or grid.row_of(before.cell()) == grid.rows - 1
 
+  // A speck that leaves at the bottom is through, and one that leaves at the top is washed out.
+  spec new_y = before.y + side.dy * stride
+  claim (result == :left_the_tube)
+    == (@lets_through(before, side) and not 0 <= new_y < grid.rows * units_per_cell)
+  claim every grade: Grade {
+    spec count = if result == :left_the_tube and grade == before.grade { 1 } else { 0 }
+    @through.get(grade) == old @through.get(grade) + (if side == :down { count } else { 0 })
+      and @washed_out.get(grade)
+        == old @washed_out.get(grade) + (if side == :up { count } else { 0 })
+  }
+
   speck = @suspended[index]
   (x, y) = (speck.x + side.dx * stride, speck.y + side.dy * stride)
   if stride > speck.gap_to(side) and not @lets_through(speck, side) { return :stopped }
@@ -114,6 +130,7 @@ pub fn Bed.slide(edit self, index: Size, side: Side, stride: Stride) -> Move {
 pub fn Bed.trap(edit self, index: Size) {
   require index < @suspended.size
   claim @trapped == old @trapped + [(old @suspended)[index]]
+  claim @has_totals_of(old self)
   claim is_permutation(@suspended + @trapped, old @suspended + old @trapped)
 
   speck = @suspended.swap_remove(index)
@@ -125,6 +142,7 @@ pub fn Bed.trap(edit self, index: Size) {
 pub fn Bed.lift(edit self, index: Size) {
   require index < @trapped.size
   claim @suspended == old @suspended + [(old @trapped)[index]]
+  claim @has_totals_of(old self)
   claim is_permutation(@suspended + @trapped, old @suspended + old @trapped)
 
   speck = @trapped.swap_remove(index)

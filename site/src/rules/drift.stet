@@ -18,6 +18,11 @@ table sinking_speed(grade: Grade) -> F64 {
 // Moves every suspended speck for one tick.
 pub fn carry_specks(edit bed: Bed, flow: Flow, swirl: Swirl, edit dice: Dice) {
   claim identical(bed.cells, old bed.cells)
+  claim if flow.valve == :reversed {
+    bed.through == old bed.through
+  } else {
+    bed.washed_out == old bed.washed_out
+  }
 
   for index in reverse 0..bed.suspended.size {
     speck = bed.suspended[index]
@@ -49,8 +54,8 @@ fn push(edit bed: Bed, flow: Flow, index: Size, side: Side, speed: F64) {
   speck = bed.suspended[index]
   stride = (speed / ticks_per_second + 0.5).to_int_clamped(0, units_per_cell - 1)
 
-  // A speck only leaves the tube along with some water.
+  // A speck only leaves the tube by the outlet, and along with some water.
   is_leaving = stride > speck.gap_to(side) and grid.neighbor(speck.cell(), side) is none
-  if is_leaving and flow.out_of(speck.cell(), side) <= 0 { return }
+  if is_leaving and (side != flow.valve.outlet or flow.out_of(speck.cell(), side) <= 0) { return }
   _ = bed.slide(index, side, stride)
 }

@@ -70,6 +70,13 @@ pub fn Filter.paint(edit self, cells: [CellId], material: Material) -> Bool {
 pub fn Filter.ml_per_second(self) -> F64 { F64(@flow.rate * ticks_per_second) / drops_per_ml }
 
 pub fn Filter.tick(edit self) {
+  // Only a backwash washes specks out, and none reaches the beakers during one.
+  claim if old @flow.valve == :reversed {
+    @beakers.specks() == old @beakers.specks()
+  } else {
+    @bed.washed_out == old @bed.washed_out
+  }
+
   through_before = @bed.through
   drift.carry_specks(edit @bed, @flow, @swirl, edit @dice)
   @beakers.collect(Water { specks: @bed.through.minus(through_before) })

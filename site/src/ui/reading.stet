@@ -47,6 +47,9 @@ pub fn Reading.of(stand: Stand, trial: Trial) -> Reading {
 
 fn Count.of(bed: Bed, grade: Grade) -> Count {
   claim result.poured == result.suspended + result.trapped + result.through + result.washed_out
+  claim result.suspended == bed.suspended.count(speck => speck.grade == grade)
+  claim result.trapped == bed.trapped.count(speck => speck.grade == grade)
+  claim result.through == bed.through.get(grade) and result.washed_out == bed.washed_out.get(grade)
 
   Count {
     grade,
