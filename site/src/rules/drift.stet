@@ -24,6 +24,8 @@ pub fn carry_specks(edit bed: Bed, flow: Flow, swirl: Swirl, edit dice: Dice) {
     bed.washed_out == old bed.washed_out
   }
 
+  claim if flow.is_dry_at_bottom() { bed.through == old bed.through }
+
   for index in reverse 0..bed.suspended.size {
     speck = bed.suspended[index]
     (across, down) = current_at(speck, flow, swirl)

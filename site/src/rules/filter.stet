@@ -31,6 +31,10 @@ pub type Filter {
 }
   // A completely blocked cell carries no water.
   claim flow.avoids_blocked_cells(@flow, @bed.cells)
+  // Nor does any cell that blocked ones have cut off from the inlet.
+  claim flow.stops_at_seals(@flow, @bed.cells)
+  // The rate that the page shows is what crosses the outlet's sides.
+  claim @flow.rate == @flow.out_of_end(@flow.valve.outlet)
   // The beakers get all the water that the tank loses, and all the specks that pass the bed.
   claim @tank_drops + @beakers.drops() == tank_ml * drops_per_ml
   claim @beakers.specks() == @bed.through
@@ -70,6 +74,16 @@ pub fn Filter.paint(edit self, cells: [CellId], material: Material) -> Bool {
 pub fn Filter.ml_per_second(self) -> F64 { F64(@flow.rate * ticks_per_second) / drops_per_ml }
 
 pub fn Filter.tick(edit self) {
+  // The beakers get just the water that flows out of the bottom row, while the tank lasts.
+  spec flowing_out = max((old @flow).out_of_end(:down), 0)
+  claim @beakers.drops() - old @beakers.drops()
+    == if old @flow.valve == :forward { min(flowing_out, old @tank_drops) } else { 0 }
+
+  // A sealed filter delivers nothing.
+  claim if flow.is_sealed(old @bed.cells) {
+    @beakers.drops() == old @beakers.drops() and @beakers.specks() == old @beakers.specks()
+  }
+
   // Only a backwash washes specks out, and none reaches the beakers during one.
   claim if old @flow.valve == :reversed {
     @beakers.specks() == old @beakers.specks()

@@ -91,3 +91,16 @@ test "a hole in a sealed crust lets the water through again" {
   expect filter.paint(hole, :water)
   expect filter.ml_per_second() > 5.0
 }
+
+test "a diagonal of clay that only touches at its corners delivers nothing, until one cell is opened" {
+  var filter = poured(:empty, 6)
+  diagonal = List.filled_by(grid.columns, column => grid.cell_at(column, 12 + column))
+  expect filter.paint(diagonal, :clay)
+  (beakers, tank_drops) = (copy filter.beakers, filter.tank_drops)
+  run(edit filter, :forward, 3)
+  expect (filter.beakers, filter.tank_drops) == (beakers, tank_drops)
+
+  expect filter.paint([diagonal[9]], :water)
+  run(edit filter, :forward, 1)
+  expect filter.beakers.drops() > beakers.drops() + 20 * drops_per_ml
+}

@@ -1,7 +1,7 @@
 // How water finds its way through a bed. It follows Darcy's law: the flow between two cells is
 // their conductance times the difference in their pressures.
-import ./grid { CellId, Side, cell_count }
-import ./network { Network }
+import ./grid { CellId, Region, Side, cell_count }
+import ./network { Network, has_no_pressure, is_nothing }
 import ./pores { Cell }
 import ./specks { units_per_cell }
 
@@ -23,6 +23,16 @@ pub const still: Outflows = [0; 4]
 pub data Flow { valve: Valve, outflows: List<Outflows>, pressures: List<F64>, rate: Int }
   where outflows.size == cell_count
 
+// The water that leaves the tube across the sides of its top or its bottom row.
+pub spec fn Flow.out_of_end(self, end: Side) -> Int {
+  spec row = if end == :up { 0 } else { grid.rows - 1 }
+  range_list(0, grid.columns).sum(column => @outflows[row * grid.columns + column][Int(end)])
+}
+
+pub spec fn Flow.is_dry_at_bottom(self) -> Bool {
+  every cell in cell_count - grid.columns..cell_count { @out_of(cell, :down) == 0 }
+}
+
 // Whether no water leaves a blocked cell or enters one, from either cell's point of view.
 pub spec fn avoids_blocked_cells(flow: Flow, cells: [Cell]) -> Bool {
   cells.size == cell_count and every cell in 0..cell_count {
@@ -35,9 +45,61 @@ pub spec fn avoids_blocked_cells(flow: Flow, cells: [Cell]) -> Bool {
   }
 }
 
+// Whether every way from the inlet into the region is through a blocked cell.
+pub spec fn is_sealed_off(region: Region, cells: [Cell], inlet: Side) -> Bool {
+  cells.size == cell_count and every cell in 0..cell_count {
+    every side: Side {
+      if region.has(cell) {
+        match grid.neighbor(cell, side) {
+          some(next) => region.has(next) or cells[cell].pore() == 0 or cells[next].pore() == 0
+          none => side != inlet
+        }
+      }
+    }
+  }
+}
+
+// Whether blocked cells cut the bottom row off from the top, from wall to wall.
+pub spec fn is_sealed(cells: [Cell]) -> Bool {
+  any region: Region {
+    is_sealed_off(region, cells, :up)
+      and every cell in cell_count - grid.columns..cell_count { region.has(cell) }
+  }
+}
+
+pub proof fn a_blocked_row_is_a_seal(cells: [Cell], row: grid.Row) {
+  require cells.size == cell_count
+  require every cell in 0..cell_count {
+    if grid.row_of(cell) == row { cells[cell].pore() == 0 }
+  }
+
+  claim is_sealed(cells)
+
+  spec first = max(row, 1) * grid.columns
+  spec beneath = range_list(first, cell_count)
+  prove every cell in first..cell_count { beneath[cell - first] == cell and beneath.has(cell) }
+}
+
+pub spec fn Flow.is_still_in(self, region: Region) -> Bool {
+  every cell in 0..cell_count {
+    every side: Side {
+      if region.has(cell) { @out_of(cell, side) == 0 }
+    }
+  }
+}
+
+// Whether no water moves behind any seal, whatever its shape.
+pub spec fn stops_at_seals(flow: Flow, cells: [Cell]) -> Bool {
+  every region: Region {
+    if is_sealed_off(region, cells, flow.valve.inlet) { flow.is_still_in(region) }
+  }
+}
+
 pub fn Flow.through(cells: [Cell], valve: Valve) -> Flow {
   require cells.size == cell_count
   claim avoids_blocked_cells(result, cells)
+  claim stops_at_seals(result, cells)
+  claim result.valve == valve and result.rate == result.out_of_end(valve.outlet)
 
   pressures = find_pressures(cells, valve)
   push = find_push(cells, pressures, valve)
@@ -76,6 +138,13 @@ fn conductance(cell: Cell) -> F64 { F64(cell.pore() * cell.room()) }
 
 // Water that crosses a side goes through half of each cell, one after the other.
 fn conductance_across(cells: [Cell], cell: CellId, side: Side) -> F64 {
+  claim if cells[cell].pore() == 0
+      or (grid.neighbor(cell, side) is some(next) and cells[next].pore() == 0) {
+    is_nothing(result)
+  }
+
+  claim if side.dx != 0 and grid.neighbor(cell, side) is none { result == 0.0 }
+
   near = conductance(cells[cell])
   next = grid.neighbor(cell, side) else return if side.dx == 0 { 2.0 * near } else { 0.0 }
   far = conductance(cells[next])
@@ -83,8 +152,17 @@ fn conductance_across(cells: [Cell], cell: CellId, side: Side) -> F64 {
 }
 
 fn find_pressures(cells: [Cell], valve: Valve) -> List<F64> {
+  claim result.size == cell_count
+  claim every region: Region {
+    if is_sealed_off(region, cells, valve.inlet) { has_no_pressure(result, region) }
+  }
+
   var network = Network()
   for cell in 0..cell_count {
+    invariant every region: Region {
+      if is_sealed_off(region, cells, valve.inlet) { network.isolates(region) }
+    }
+
     for side in [Side.right, :down] {
       next = grid.neighbor(cell, side) else continue
       network.join(cell, next, conductance_across(cells, cell, side))
@@ -92,6 +170,10 @@ fn find_pressures(cells: [Cell], valve: Valve) -> List<F64> {
   }
 
   for (side, pressure) in [(valve.inlet, 1.0), (valve.outlet, 0.0)] {
+    invariant every region: Region {
+      if is_sealed_off(region, cells, valve.inlet) { network.isolates(region) }
+    }
+
     for cell in end_row(side) {
       network.open(cell, pressure, conductance_across(cells, cell, side))
     }
@@ -115,6 +197,15 @@ fn outflow(
   cell: CellId,
   side: Side,
 ) -> Int {
+  claim every region: Region {
+    if region.has(cell)
+        and pressures.size == cell_count
+        and is_sealed_off(region, cells, valve.inlet)
+        and has_no_pressure(pressures, region) {
+      result == 0
+    }
+  }
+
   if cells[cell].is_blocked() { return 0 }
   beyond = match grid.neighbor(cell, side) {
     some(next) if cells[next].is_blocked() => return 0
@@ -122,6 +213,6 @@ fn outflow(
     none => if side == valve.inlet { 1.0 } else { 0.0 }
   }
 
-  (conductance_across(cells, cell, side) * (pressures[cell] - beyond) * push).round()
-    .to_int_clamped()
+  (conductance_across(cells, cell, side) * (pressures[cell] - beyond) * push).round().to_int()
+    else panic("a flow isn't a number")
 }

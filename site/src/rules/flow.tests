@@ -1,3 +1,4 @@
+import random
 import ./pores { Material }
 
 fn filled(material: Material) -> List<Cell> { List.filled(cell_count, Cell { material }) }
@@ -52,5 +53,36 @@ test "in any bed, water is neither made nor lost, beyond rounding" (
       next = grid.neighbor(cell, side) else continue
       expect flow.out_of(cell, side) == -flow.out_of(next, back)
     }
+  }
+}
+
+// Walks from the top row through the cells that aren't blocked, with no thought of pressures.
+fn has_way_down(cells: [Cell]) -> Bool {
+  var seen = Set<CellId>(), waiting = List.filled_by(grid.columns, column => CellId(column))
+  while waiting.pop() is some(cell) {
+    if cells[cell].pore() == 0 or seen.has(cell) { continue }
+    if grid.row_of(cell) == grid.rows - 1 { return true }
+    seen.add(cell)
+    waiting.append(Side.all.filter_map(side => grid.neighbor(cell, side)))
+  }
+
+  false
+}
+
+test "water runs just when there's a way through, and as much crosses each row as leaves" (
+  seed: u32,
+) {
+  // With two cells in five blocked, about as many beds are sealed as aren't.
+  var rng = random.new(seed)
+  cells = List.filled_by(cell_count, _ => if rng.below(5) < 2 {
+    Cell { material: :gravel, load: pores.capacity }
+  } else {
+    Cell { material: :sand, load: rng.below(60) }
+  })
+
+  flow = Flow.through(cells, each(Valve.forward, Valve.reversed))
+  if has_way_down(cells) { expect flow.rate > 0 } else { expect flow.rate == 0 }
+  for row in flow.outflows.chunks(grid.columns) {
+    expect (row.sum(rates => rates[Int(flow.valve.outlet)]) - flow.rate).abs() <= grid.columns
   }
 }

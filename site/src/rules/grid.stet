@@ -11,6 +11,9 @@ pub type Column = Int where 0 <= it < columns
 pub type Row = Int where 0 <= it < rows
 pub type CellId = Int where 0 <= it < cell_count
 
+// Any cells at all, which needn't touch. Claims use one to speak of a barrier of any shape.
+pub type Region = List<Int>
+
 pub table Side | dx: Int | dy: Int {
   up           | 0       | -1
   down         | 0       | 1
