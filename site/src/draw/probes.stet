@@ -32,6 +32,9 @@ pub fn measure(filter: Filter) -> Grid<Probe> {
 }
 
 fn velocity_in(filter: Filter, cell: CellId) -> Vec2 {
+  // The shaders are told of no current in a blocked cell.
+  claim if filter.bed.cells[cell].pore() == 0 { result.x == 0 and result.y == 0 }
+
   [up, down, left, right] = filter.flow.outflows[cell]
   (eddy_x, eddy_y) = filter.swirl.velocity_in(cell, 0.5, 0.5)
   vec2(F32(right - left), F32(down - up)) / F32(2 * units_per_cell) + vec2(F32(eddy_x), F32(eddy_y))

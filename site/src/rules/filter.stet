@@ -29,9 +29,10 @@ pub type Filter {
   dice: Dice = Dice(1),
   ticks: Size = 0,
 }
-  // A completely blocked cell carries no water.
+  // A completely blocked cell carries no water, either in the flow or in an eddy.
   claim flow.avoids_blocked_cells(@flow, @bed.cells)
-  // Nor does any cell that blocked ones have cut off from the inlet.
+  claim @swirl.keeps_to_open_water(@bed.cells)
+  // Nothing flows in a cell that blocked ones have cut off from the inlet.
   claim flow.stops_at_seals(@flow, @bed.cells)
   // The rate that the page shows is what crosses the outlet's sides.
   claim @flow.rate == @flow.out_of_end(@flow.valve.outlet)
@@ -68,6 +69,7 @@ pub fn Filter.paint(edit self, cells: [CellId], material: Material) -> Bool {
   trapping.free_specks_in(edit @bed, cell => changed.has(cell))
   for cell in changed { @bed.paint(cell, material) }
   @flow = Flow.through(@bed.cells, @flow.valve)
+  @swirl.fit(@bed.cells)
   true
 }
 
@@ -133,27 +135,23 @@ fn Filter.settle(edit self) {
 
   trapping.crumble_loose_crust(edit @bed)
   @flow = Flow.through(@bed.cells, @flow.valve)
-  @stir(seconds)
+  stir(edit @swirl, @bed, @flow, @vents, seconds, edit @dice)
 }
 
 // Mud billows down from the surface, and each vent billows up from the top of the bed.
-fn Filter.stir(edit self, seconds: F64) {
-  speed = @flow.downward_speed().abs()
-  if @flow.valve == :reversed {
-    for vent in @vents {
-      if not @dice.chance(speed * 0.4 * seconds) { continue }
-      x = vent.x + @dice.between(-0.8, 0.8)
-      @swirl.add(Billow { x, y: depth_of_open_water(@bed, vent.x), speed: -9.0 })
+fn stir(edit swirl: Swirl, bed: Bed, flow: Flow, vents: [Vent], seconds: F64, edit dice: Dice) {
+  speed = flow.downward_speed().abs()
+  if flow.valve == :reversed {
+    for vent in vents {
+      if not dice.chance(speed * 0.4 * seconds) { continue }
+      x = vent.x + dice.between(-0.8, 0.8)
+      swirl.add(Billow { x, y: depth_of_open_water(bed, vent.x), speed: -9.0 })
     }
-  } else if @dice.chance(speed.sqrt() * 0.7 * seconds) {
-    @swirl.add(Billow {
-      x: @dice.between(0.0, F64(grid.columns)),
-      y: 0.0,
-      speed: 1.5 + speed * 0.6,
-    })
+  } else if dice.chance(speed.sqrt() * 0.7 * seconds) {
+    swirl.add(Billow { x: dice.between(0.0, F64(grid.columns)), y: 0.0, speed: 1.5 + speed * 0.6 })
   }
 
-  @swirl.advance(@bed.cells, @flow.downward_speed(), seconds)
+  swirl.advance(bed.cells, flow.downward_speed(), seconds)
 }
 
 fn depth_of_open_water(bed: Bed, x: F64) -> F64 {

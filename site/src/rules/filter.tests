@@ -104,3 +104,11 @@ test "a diagonal of clay that only touches at its corners delivers nothing, unti
   run(edit filter, :forward, 1)
   expect filter.beakers.drops() > beakers.drops() + 20 * drops_per_ml
 }
+
+test "clay that's painted into eddies stills them at once, even if the lab is paused" {
+  var filter = poured(:empty, 4)
+  wall = List.filled_by(12 * grid.columns, k => CellId(grid.cell_at(0, 12) + k))
+  expect wall.any(cell => filter.swirl.velocity_in(cell, 0.5, 0.5).1.abs() > 1.0)
+  expect filter.paint(wall, :clay)
+  expect wall.all(cell => filter.swirl.velocity_in(cell, 0.5, 0.5) == (0.0, 0.0))
+}
