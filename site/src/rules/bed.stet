@@ -1,5 +1,6 @@
 // A filter's layers, and every speck that has been poured on them. Other modules can only move a
 // speck by these methods, so the rules here hold however the water pushes.
+import ./enclosure { Enclosure, are_kept }
 import ./grid { CellId, Side }
 import ./pores { Cell, Material }
 import ./specks { Grade, Speck, Tally, units_per_cell }
@@ -36,9 +37,13 @@ spec fn bulk_in(cell: Int, speck: Speck) -> Int {
   if speck.cell() == cell { speck.grade.bulk } else { 0 }
 }
 
-// Whether no speck has come into the tube or left it since then.
-pub spec fn Bed.has_totals_of(self, earlier: Bed) -> Bool {
-  @poured == earlier.poured and @through == earlier.through and @washed_out == earlier.washed_out
+// Whether no speck has entered the tube, left it or changed its cell, though some may have been
+// trapped or freed.
+pub spec fn Bed.has_specks_as_in(self, earlier: Bed) -> Bool {
+  @poured == earlier.poured
+    and @through == earlier.through
+    and @washed_out == earlier.washed_out
+    and every enclosure: Enclosure { enclosure.count_in(self) == enclosure.count_in(earlier) }
 }
 
 pub fn Bed.new(design: Design) -> Bed { Bed { cells: design.map(material => Cell { material }) } }
@@ -77,6 +82,7 @@ pub fn Bed.slide(edit self, index: Size, side: Side, stride: Stride) -> Move {
       and @cells[@suspended[index].cell()].pore() >= width
   }
 
+  claim are_kept(@cells, old self, self)
   claim if result == :left_the_tube {
     grid.neighbor(before.cell(), side) is none and @cells[before.cell()].pore() >= width
   }
@@ -130,7 +136,7 @@ pub fn Bed.slide(edit self, index: Size, side: Side, stride: Stride) -> Move {
 pub fn Bed.trap(edit self, index: Size) {
   require index < @suspended.size
   claim @trapped == old @trapped + [(old @suspended)[index]]
-  claim @has_totals_of(old self)
+  claim @has_specks_as_in(old self)
   claim is_permutation(@suspended + @trapped, old @suspended + old @trapped)
 
   speck = @suspended.swap_remove(index)
@@ -142,7 +148,7 @@ pub fn Bed.trap(edit self, index: Size) {
 pub fn Bed.lift(edit self, index: Size) {
   require index < @trapped.size
   claim @suspended == old @suspended + [(old @trapped)[index]]
-  claim @has_totals_of(old self)
+  claim @has_specks_as_in(old self)
   claim is_permutation(@suspended + @trapped, old @suspended + old @trapped)
 
   speck = @trapped.swap_remove(index)

@@ -1,6 +1,7 @@
 // How the water carries suspended specks along.
 import ./bed { Bed }
 import ./dice { Dice }
+import ./enclosure
 import ./flow { Flow }
 import ./grid { Side }
 import ./specks { Grade, Speck, units_per_cell }
@@ -18,6 +19,7 @@ table sinking_speed(grade: Grade) -> F64 {
 // Moves every suspended speck for one tick.
 pub fn carry_specks(edit bed: Bed, flow: Flow, swirl: Swirl, edit dice: Dice) {
   claim identical(bed.cells, old bed.cells)
+  claim enclosure.are_kept(bed.cells, old bed, bed)
   claim if flow.valve == :reversed {
     bed.through == old bed.through
   } else {

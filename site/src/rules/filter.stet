@@ -4,6 +4,7 @@ import ./beakers { Beakers }
 import ./bed { Bed, Design }
 import ./dice { Dice }
 import ./drift { ticks_per_second }
+import ./enclosure
 import ./flow { Flow, Valve }
 import ./grid { CellId }
 import ./pores { Material }
@@ -58,6 +59,8 @@ pub fn can_paint(cell: CellId, material: Material) -> Bool {
 
 // Painting stirs up the dirt in those cells. Returns false if it made no difference.
 pub fn Filter.paint(edit self, cells: [CellId], material: Material) -> Bool {
+  claim @bed.has_specks_as_in(old @bed)
+
   changed = Set.of(
     cells.filter(
       cell => can_paint(cell, material)
@@ -76,6 +79,9 @@ pub fn Filter.paint(edit self, cells: [CellId], material: Material) -> Bool {
 pub fn Filter.ml_per_second(self) -> F64 { F64(@flow.rate * ticks_per_second) / drops_per_ml }
 
 pub fn Filter.tick(edit self) {
+  // No speck gets past pores that were too narrow for it when the tick began.
+  claim enclosure.are_kept(old @bed.cells, old @bed, @bed)
+
   // The beakers get just the water that flows out of the bottom row, while the tank lasts.
   spec flowing_out = max((old @flow).out_of_end(:down), 0)
   claim @beakers.drops() - old @beakers.drops()
@@ -104,6 +110,8 @@ pub fn Filter.tick(edit self) {
 
 // The tube stays full, so as much muddy water comes in at the top as the bed lets out below.
 fn Filter.pour(edit self) {
+  claim enclosure.are_kept(old @bed.cells, old @bed, @bed)
+
   drops = @flow.rate.clamp(0, @tank_drops)
   for _ in specks_in(@tank_drops - drops)..specks_in(@tank_drops) {
     x = @dice.below(grid.columns * units_per_cell)
@@ -125,6 +133,11 @@ table grade_in_mud(place: Int) -> Grade {
 }
 
 fn Filter.settle(edit self) {
+  claim @bed.has_specks_as_in(old @bed)
+  claim @beakers == old @beakers
+    and @tank_drops == old @tank_drops
+    and @flow.valve == old @flow.valve
+
   seconds = F64(ticks_per_settling) / ticks_per_second
   if @flow.valve == :reversed {
     backwash.renew_vents(edit @vents, @bed, seconds, edit @dice)

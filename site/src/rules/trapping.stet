@@ -10,6 +10,8 @@ import ./specks { Grade, Speck, units_per_cell }
 
 // Traps the specks that have been caught in the last few ticks.
 pub fn trap_specks(edit bed: Bed, flow: Flow, seconds: F64, edit dice: Dice) {
+  claim bed.has_specks_as_in(old bed)
+
   for index in reverse 0..bed.suspended.size {
     speck = bed.suspended[index]
     cell = speck.cell()
@@ -22,6 +24,8 @@ pub fn trap_specks(edit bed: Bed, flow: Flow, seconds: F64, edit dice: Dice) {
 
 // Frees any crust that has lost what it rested on.
 pub fn crumble_loose_crust(edit bed: Bed) {
+  claim bed.has_specks_as_in(old bed)
+
   is_loose = List.filled_by(
     grid.cell_count,
     cell => bed.cells[cell].load > 0 and not can_hold_dirt(bed, cell),
@@ -30,6 +34,8 @@ pub fn crumble_loose_crust(edit bed: Bed) {
 }
 
 pub fn free_specks_in(edit bed: Bed, is_chosen: fn(CellId) -> Bool) {
+  claim bed.has_specks_as_in(old bed)
+
   for index in reverse 0..bed.trapped.size {
     if is_chosen(bed.trapped[index].cell()) { bed.lift(index) }
   }
