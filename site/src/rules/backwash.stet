@@ -21,7 +21,7 @@ pub fn renew_vents(edit vents: List<Vent>, bed: Bed, seconds: F64, edit dice: Di
 }
 
 pub fn lift_specks(edit bed: Bed, flow: Flow, vents: [Vent], seconds: F64, edit dice: Dice) {
-  claim bed.has_specks_as_in(old bed)
+  claim bed.has_specks_as_in(old bed) and bed.has_layers_as_in(old bed)
 
   chances =
     List.filled_by(grid.columns, column => lifts_per_second(vents, F64(column) + 0.5) * seconds)

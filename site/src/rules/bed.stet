@@ -46,6 +46,10 @@ pub spec fn Bed.has_specks_as_in(self, earlier: Bed) -> Bool {
     and every enclosure: Enclosure { enclosure.count_in(self) == enclosure.count_in(earlier) }
 }
 
+pub spec fn Bed.has_layers_as_in(self, earlier: Bed) -> Bool {
+  every cell in 0..grid.cell_count { @cells[cell].material == earlier.cells[cell].material }
+}
+
 pub fn Bed.new(design: Design) -> Bed { Bed { cells: design.map(material => Cell { material }) } }
 
 pub fn Bed.design(self) -> Design { @cells.map(cell => cell.material) }
@@ -159,6 +163,9 @@ pub fn Bed.lift(edit self, index: Size) {
 // Replaces a cell's material. Its dirt stays, and narrows the new pores.
 pub fn Bed.paint(edit self, cell: CellId, material: Material) {
   claim identical(self, Bed { ..old self, cells: @cells })
+  claim every other, before in old @cells {
+    @cells[other] == if other == cell { Cell { ..before, material } } else { before }
+  }
 
   @cells[cell].material = material
 }

@@ -7,7 +7,7 @@ import ./drift { ticks_per_second }
 import ./enclosure
 import ./flow { Flow, Valve }
 import ./grid { CellId }
-import ./pores { Material }
+import ./pores { Cell, Material }
 import ./specks { Grade, units_per_cell }
 import ./swirl { Billow, Swirl }
 import ./trapping
@@ -47,6 +47,8 @@ pub fn Filter.new(design: Design) -> Filter {
 }
 
 pub fn Filter.set_valve(edit self, valve: Valve) {
+  claim identical(@bed, old @bed) and @tank_drops == old @tank_drops
+
   if valve == :reversed { @beakers.rinse_again() }
   is_dry = valve == :forward and @tank_drops == 0
   @flow = Flow.through(@bed.cells, if is_dry { :shut } else { valve })
@@ -57,9 +59,27 @@ pub fn can_paint(cell: CellId, material: Material) -> Bool {
   material == :water or grid.row_of(cell) >= grid.first_bed_row
 }
 
+// Whether just the chosen cells have changed, each to this material with no dirt trapped in it.
+pub spec fn is_painted(before: Bed, after: Bed, chosen: [CellId], material: Material) -> Bool {
+  every cell in 0..grid.cell_count {
+    spec is_allowed = material == :water or grid.row_of(cell) >= grid.first_bed_row
+    after.cells[cell]
+      == if chosen.has(cell) and is_allowed {
+        Cell { material, load: 0 }
+      } else {
+        before.cells[cell]
+      }
+  }
+}
+
 // Painting stirs up the dirt in those cells. Returns false if it made no difference.
 pub fn Filter.paint(edit self, cells: [CellId], material: Material) -> Bool {
+  claim is_painted(old @bed, @bed, cells, material)
+  claim if result { @bed.cells != old @bed.cells } else { identical(self, old self) }
   claim @bed.has_specks_as_in(old @bed)
+  claim @beakers == old @beakers
+    and @tank_drops == old @tank_drops
+    and @flow.valve == old @flow.valve
 
   changed = Set.of(
     cells.filter(
@@ -69,8 +89,21 @@ pub fn Filter.paint(edit self, cells: [CellId], material: Material) -> Bool {
   )
   if changed.size == 0 { return false }
 
-  trapping.free_specks_in(edit @bed, cell => changed.has(cell))
-  for cell in changed { @bed.paint(cell, material) }
+  trapping.free_specks_in(edit @bed, changed)
+  for cell in changed {
+    invariant every other in 0..grid.cell_count {
+      spec before = (old @bed).cells[other]
+      @bed.cells[other]
+        == if changed.has(other) {
+          Cell { material: if _rest.has(other) { before.material } else { material }, load: 0 }
+        } else {
+          before
+        }
+    }
+
+    @bed.paint(cell, material)
+  }
+
   @flow = Flow.through(@bed.cells, @flow.valve)
   @swirl.fit(@bed.cells)
   true
@@ -81,6 +114,8 @@ pub fn Filter.ml_per_second(self) -> F64 { F64(@flow.rate * ticks_per_second) / 
 pub fn Filter.tick(edit self) {
   // No speck gets past pores that were too narrow for it when the tick began.
   claim enclosure.are_kept(old @bed.cells, old @bed, @bed)
+
+  claim @bed.has_layers_as_in(old @bed)
 
   // The beakers get just the water that flows out of the bottom row, while the tank lasts.
   spec flowing_out = max((old @flow).out_of_end(:down), 0)
@@ -97,6 +132,10 @@ pub fn Filter.tick(edit self) {
     @beakers.specks() == old @beakers.specks()
   } else {
     @bed.washed_out == old @bed.washed_out
+  }
+
+  prove if flow.is_sealed(@bed.cells) and @flow.valve != :reversed {
+    @flow.is_dry_at_bottom() and @flow.rate == 0
   }
 
   through_before = @bed.through
@@ -133,7 +172,7 @@ table grade_in_mud(place: Int) -> Grade {
 }
 
 fn Filter.settle(edit self) {
-  claim @bed.has_specks_as_in(old @bed)
+  claim @bed.has_specks_as_in(old @bed) and @bed.has_layers_as_in(old @bed)
   claim @beakers == old @beakers
     and @tank_drops == old @tank_drops
     and @flow.valve == old @flow.valve

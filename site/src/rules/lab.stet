@@ -3,7 +3,7 @@ import ./bed { Design }
 import ./demo { Demo }
 import ./designs { Preset }
 import ./drift { ticks_per_second }
-import ./filter { Filter }
+import ./filter { Filter, is_painted }
 import ./flow { Valve }
 import ./grid { CellId }
 import ./pores { Material }
@@ -40,6 +40,17 @@ pub fn Lab.trial(self, stand: Stand) -> read Trial { @trials[Int(stand)] }
 pub fn Lab.filter(self, stand: Stand) -> read Filter { @trial(stand).filter }
 
 pub fn Lab.obey(edit self, command: Command) {
+  // Paint goes in the chosen cells of the chosen tube, and nowhere else.
+  claim if command is :paint(chosen, cells, material) {
+    every stand: Stand {
+      if stand == chosen {
+        is_painted((old self).filter(stand).bed, @filter(stand).bed, cells, material)
+      } else {
+        identical(@trial(stand), (old self).trial(stand))
+      }
+    }
+  }
+
   // Any other command means that a person has taken over.
   @demo = if command is :toggle_demo and @demo is none { Demo {} } else { none }
   match command {

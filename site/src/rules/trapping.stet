@@ -10,7 +10,7 @@ import ./specks { Grade, Speck, units_per_cell }
 
 // Traps the specks that have been caught in the last few ticks.
 pub fn trap_specks(edit bed: Bed, flow: Flow, seconds: F64, edit dice: Dice) {
-  claim bed.has_specks_as_in(old bed)
+  claim bed.has_specks_as_in(old bed) and bed.has_layers_as_in(old bed)
 
   for index in reverse 0..bed.suspended.size {
     speck = bed.suspended[index]
@@ -24,20 +24,30 @@ pub fn trap_specks(edit bed: Bed, flow: Flow, seconds: F64, edit dice: Dice) {
 
 // Frees any crust that has lost what it rested on.
 pub fn crumble_loose_crust(edit bed: Bed) {
-  claim bed.has_specks_as_in(old bed)
+  claim bed.has_specks_as_in(old bed) and bed.has_layers_as_in(old bed)
 
-  is_loose = List.filled_by(
-    grid.cell_count,
-    cell => bed.cells[cell].load > 0 and not can_hold_dirt(bed, cell),
-  )
-  if is_loose.has(true) { free_specks_in(edit bed, cell => is_loose[cell]) }
+  var loose = Set<CellId>()
+  for cell in 0..grid.cell_count {
+    if bed.cells[cell].load > 0 and not can_hold_dirt(bed, cell) { loose.add(cell) }
+  }
+
+  if loose.size > 0 { free_specks_in(edit bed, loose) }
 }
 
-pub fn free_specks_in(edit bed: Bed, is_chosen: fn(CellId) -> Bool) {
-  claim bed.has_specks_as_in(old bed)
+pub fn free_specks_in(edit bed: Bed, chosen: Set<CellId>) {
+  claim bed.has_specks_as_in(old bed) and bed.has_layers_as_in(old bed)
+  claim every cell in 0..grid.cell_count {
+    bed.cells[cell].load == if chosen.has(cell) { 0 } else { (old bed).cells[cell].load }
+  }
 
   for index in reverse 0..bed.trapped.size {
-    if is_chosen(bed.trapped[index].cell()) { bed.lift(index) }
+    invariant index <= bed.trapped.size
+    invariant every later in index..bed.trapped.size { not chosen.has(bed.trapped[later].cell()) }
+    invariant every cell in 0..grid.cell_count {
+      chosen.has(cell) or bed.cells[cell].load == (old bed).cells[cell].load
+    }
+
+    if chosen.has(bed.trapped[index].cell()) { bed.lift(index) }
   }
 }
 
