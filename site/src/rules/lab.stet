@@ -64,9 +64,9 @@ pub fn Lab.obey(edit self, command: Command) {
 
 pub fn Lab.tick(edit self) {
   for edit trial in @trials { trial.tick() }
+  for trial in @trials { scores.record(edit @scores, trial) }
 
   @ticks += 1
   if @ticks % ticks_per_second != 0 { return }
-  for trial in @trials { scores.record(edit @scores, trial) }
   if edit @demo is some(running) { running.advance(edit @trials) }
 }

@@ -1,4 +1,4 @@
-import ./designs { preset_of }
+import ./designs { Preset, preset_of }
 
 fn run(edit lab: Lab, seconds: Int) {
   for _ in 0..seconds * ticks_per_second { lab.tick() }
@@ -57,4 +57,51 @@ fn wedged_specks(lab: Lab) -> List<Int> {
     bed = lab.filter(stand).bed
     Int(bed.suspended.count(speck => bed.cells[speck.cell()].pore() < speck.grade.diameter))
   })
+}
+
+// The lab with this design in tube A, and nothing but clay in the other two.
+fn lab_with(design: Design) -> Lab {
+  var lab = Lab()
+  for stand in Stand.all { lab.obey(:load(stand, sealed)) }
+  lab.obey(:load(:a, design))
+  lab
+}
+
+const sealed: Design = List.filled(grid.cell_count, Material.clay)
+
+fn finish(edit lab: Lab, stand: Stand) {
+  while not lab.trial(stand).status().is_finished { lab.tick() }
+}
+
+fn score_of(lab: Lab, design: Design) -> (Int, Int)? {
+  score = try lab.scores.first_where(it => it.design == design)
+  (score.clear_ml, score.percent_used)
+}
+
+test "a trial is scored even if it's backwashed as soon as it has finished" {
+  set_time_limit(3m)
+  var lab = lab_with(Preset.pleated.design())
+  finish(edit lab, :a)
+  lab.obey(:set_valve(:reversed))
+  run(edit lab, 2)
+  expect score_of(lab, Preset.pleated.design()) == (480, 27)
+}
+
+test "a score doesn't depend on how long the clogged filter is left standing" {
+  set_time_limit(3m)
+  var lab = lab_with(Preset.pleated.design())
+  finish(edit lab, :a)
+  run(edit lab, 15)
+  expect lab.trial(:a).percent_used() == 28
+  expect score_of(lab, Preset.pleated.design()) == (480, 27)
+}
+
+test "a sealed design that's opened after its trial began isn't fair" {
+  var lab = lab_with(Preset.pleated.design())
+  top_row = List.filled_by(24, column => grid.cell_at(column, 12))
+  lab.obey(:paint(:a, top_row, :clay))
+  run(edit lab, 1)
+  expect lab.trial(:a).is_fair
+  lab.obey(:paint(:a, top_row, :gravel))
+  expect not lab.trial(:a).is_fair
 }

@@ -5,19 +5,16 @@ import ./trial { Trial }
 
 pub data Score { name: Text, design: Design, clear_ml: Int, percent_used: Int }
 
-// Specks go on settling after a filter clogs, so the same trial may be recorded again.
+// Specks go on settling after a filter clogs, so only the first figures are kept. Call this after
+// every tick, and a score won't depend on when anyone looked.
 pub fn record(edit scores: List<Score>, trial: Trial) {
   claim trial.is_fair or identical(scores, old scores)
 
   if not trial.is_fair or not trial.status().is_finished { return }
   design = trial.filter.bed.design()
+  if scores.any(score => score.design == design) { return }
   (clear_ml, percent_used) = (trial.clear_ml(), trial.percent_used())
-  if scores.find_where(score => score.design == design) is some(index) {
-    scores[index].clear_ml = max(scores[index].clear_ml, clear_ml)
-    scores[index].percent_used = max(scores[index].percent_used, percent_used)
-  } else {
-    scores.push(Score { name: name_for(design, scores), design, clear_ml, percent_used })
-  }
+  scores.push(Score { name: name_for(design, scores), design, clear_ml, percent_used })
 }
 
 fn name_for(design: Design, scores: [Score]) -> Text {

@@ -22,6 +22,7 @@ pub table Status | label: Str       | is_finished: Bool {
 pub type Trial {
   pub readonly filter: Filter,
   pub readonly is_fair: Bool = true,
+  pub readonly has_started: Bool = false,
   pub readonly history: List<Int> = [0],
   ticks_poured: Size = 0,
 }
@@ -57,13 +58,14 @@ pub fn Trial.set_valve(edit self, valve: Valve) {
   @filter.set_valve(valve)
 }
 
-// A design may be changed until the first water has been poured on it.
+// A design may be changed until its trial's first tick.
 pub fn Trial.paint(edit self, cells: [CellId], material: Material) {
-  if @filter.paint(cells, material) and @ticks_poured > 0 { @is_fair = false }
+  if @filter.paint(cells, material) and @has_started { @is_fair = false }
 }
 
 pub fn Trial.tick(edit self) {
   is_pouring = not @status().is_finished and @status() != :backwashing
+  @has_started = true
   @filter.tick()
   if is_pouring {
     if @ticks_poured % ticks_per_second == 0 { @history.push(0) }
