@@ -30,6 +30,10 @@ pub type Lab {
   pub readonly demo: Demo? = Demo {},
   ticks: Size = 0,
 } where trials.size == 3
+  // A design has one score at most.
+  claim every later in 0..@scores.size {
+    every earlier in 0..later { @scores[earlier].design != @scores[later].design }
+  }
 
 pub fn Lab.new() -> Lab {
   Lab { trials: Stand.all.map(stand => Trial(stand.first_design.design())) }
@@ -51,6 +55,25 @@ pub fn Lab.obey(edit self, command: Command) {
     }
   }
 
+  // Only a new trial is fair, until it's painted after its first tick or its valve is turned.
+  claim every stand: Stand {
+    spec before = (old self).trial(stand)
+    spec after = @trial(stand)
+    match command {
+      :start_over => identical(after, Trial(before.filter.bed.design()))
+      :load(chosen, design) if chosen == stand => identical(after, Trial(design))
+      :set_valve(valve) => after.is_fair == (before.is_fair and valve == :forward)
+        and after.has_started == before.has_started
+      :paint(_, _, _) => after.is_fair
+          == (before.is_fair
+            and (not before.has_started or after.filter.bed.cells == before.filter.bed.cells))
+        and after.has_started == before.has_started
+      else => identical(after, before)
+    }
+  }
+
+  claim @scores == old @scores
+
   // Any other command means that a person has taken over.
   @demo = if command is :toggle_demo and @demo is none { Demo {} } else { none }
   match command {
@@ -63,6 +86,23 @@ pub fn Lab.obey(edit self, command: Command) {
 }
 
 pub fn Lab.tick(edit self) {
+  // Each trial runs by itself, whichever tube it's in and whatever the others hold.
+  claim if old @demo is none {
+    every stand: Stand { identical(@trial(stand), (old self).trial(stand).ticked()) }
+  }
+
+  // Every fair trial that has finished is scored, no other is, and no score ever changes.
+  claim every trial in old @trials {
+    if scores.is_due(trial.ticked()) { scores.has_design(@scores, trial.ticked()) }
+  }
+
+  claim @scores.size >= old @scores.size and @scores[..old @scores.size] == old @scores
+  claim every index in old @scores.size..@scores.size {
+    any trial in old @trials {
+      scores.is_due(trial.ticked()) and @scores[index].is_of(trial.ticked())
+    }
+  }
+
   for edit trial in @trials { trial.tick() }
   for trial in @trials { scores.record(edit @scores, trial) }
 

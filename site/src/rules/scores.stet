@@ -5,10 +5,29 @@ import ./trial { Trial }
 
 pub data Score { name: Text, design: Design, clear_ml: Int, percent_used: Int }
 
+pub spec fn is_due(trial: Trial) -> Bool { trial.is_fair and trial.status().is_finished }
+
+pub spec fn has_design(scores: [Score], trial: Trial) -> Bool {
+  any score in scores { score.design == trial.filter.bed.design() }
+}
+
+pub spec fn Score.is_of(self, trial: Trial) -> Bool {
+  @design == trial.filter.bed.design()
+    and @clear_ml == trial.clear_ml()
+    and @percent_used == trial.percent_used()
+}
+
 // Specks go on settling after a filter clogs, so only the first figures are kept. Call this after
 // every tick, and a score won't depend on when anyone looked.
 pub fn record(edit scores: List<Score>, trial: Trial) {
   claim trial.is_fair or identical(scores, old scores)
+  claim if is_due(trial) and not has_design(old scores, trial) {
+    scores.size == old scores.size + 1
+      and scores[..scores.size - 1] == old scores
+      and scores[scores.size - 1].is_of(trial)
+  } else {
+    scores == old scores
+  }
 
   if not trial.is_fair or not trial.status().is_finished { return }
   design = trial.filter.bed.design()

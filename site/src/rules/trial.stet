@@ -5,6 +5,7 @@ import ./filter { Filter }
 import ./flow { Valve }
 import ./grid { CellId }
 import ./pores { Material }
+import ./water { drops_per_ml }
 
 const clogged_ml_per_second = 0.2
 
@@ -28,12 +29,20 @@ pub type Trial {
 }
 
 pub fn Trial.new(design: Design) -> Trial {
+  claim result.is_fair and not result.has_started
+  claim result.filter.bed.design() == design
+
   var filter = Filter(design)
   filter.set_valve(:forward)
   Trial { filter }
 }
 
 pub fn Trial.status(self) -> Status {
+  // A trial has finished once its tank is empty, or it passes less than 0.2 mL a second.
+  spec is_trickling = @filter.flow.rate * ticks_per_second * 5 < drops_per_ml
+  claim result.is_finished
+    == (@filter.flow.valve != :reversed and (@filter.tank_drops == 0 or is_trickling))
+
   if @filter.flow.valve == :reversed { return :backwashing }
   if @filter.tank_drops == 0 { return :emptied }
   if @filter.ml_per_second() < clogged_ml_per_second { return :clogged }
@@ -64,6 +73,8 @@ pub fn Trial.paint(edit self, cells: [CellId], material: Material) {
 }
 
 pub fn Trial.tick(edit self) {
+  claim @has_started and @is_fair == old @is_fair
+
   is_pouring = not @status().is_finished and @status() != :backwashing
   @has_started = true
   @filter.tick()
@@ -73,4 +84,11 @@ pub fn Trial.tick(edit self) {
   }
 
   @history[@history.size - 1] = @clear_ml()
+}
+
+// The trial one tick later, for claims to speak of.
+pub fn Trial.ticked(self) -> Trial {
+  var later = copy self
+  later.tick()
+  later
 }
