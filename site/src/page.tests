@@ -79,3 +79,28 @@ test "a phone shows one filter at a time" {
   expect tab.bounding_box(css(".chalk .stand-c")).x.abs() < 1.0
   expect not tab.overflows_horizontally(css("html"))
 }
+
+test "the scores are the same at any speed, at any frame rate, and after a pause" {
+  set_time_limit(5m)
+  tab = open_page()
+  (is_fast, frame_rate) = each((false, 13), (true, 30))
+  tab.set_frame_rate(frame_rate)
+  if is_fast { tab.click("Fast forward") }
+  (part, last_part) = if is_fast { (3100ms, 5s) } else { (12_400ms, 20s) }
+  for _ in 0..3 {
+    wait(part)
+    tab.click("Pause")
+    wait(300ms)
+    paused = tab.texts(css(".counts td"))
+    wait(1s)
+    expect tab.texts(css(".counts td")) == paused
+    tab.click("Pause")
+  }
+
+  // Only the pleated cloth has clogged, after 41.5 seconds. The next takes 46.7.
+  wait(part / 8)
+  expect tab.texts(css(".scores td:nth-child(2)")) == ["480"]
+  wait(last_part)
+  expect tab.texts(css(".scores td:nth-child(2)")) == ["840", "480", "300"]
+  expect tab.texts(css(".scores td:nth-child(3)")) == ["37", "27", "3"]
+}

@@ -105,3 +105,19 @@ test "a sealed design that's opened after its trial began isn't fair" {
   lab.obey(:paint(:a, top_row, :gravel))
   expect not lab.trial(:a).is_fair
 }
+
+test "a design gets the same score in any tube, whenever it starts and whatever goes on beside it" {
+  set_time_limit(3m)
+  (stand, beside, delay) =
+    each((Stand.a, Stand.b, 1), (Stand.b, Stand.c, 34), (Stand.c, Stand.a, 59))
+  var lab = Lab()
+  for _ in 0..delay { lab.tick() }
+  lab.obey(:load(stand, Preset.zigzag.design()))
+  for second in 0..66 {
+    lab.obey(:paint(beside, [grid.cell_at(second % 24, 20)], :water))
+    lab.obey(:set_valve(:forward))
+    for _ in 0..61 { lab.tick() }
+  }
+
+  expect score_of(lab, Preset.zigzag.design()) == (380, 20)
+}

@@ -38,3 +38,11 @@ test "a backwash makes a trial unfair for good" {
   trial.set_valve(:forward)
   expect not trial.is_fair
 }
+
+test "a design that's painted before its first tick starts just as if it had been loaded" (
+  strokes: List<(List<CellId>, Material)>,
+) {
+  var trial = Trial(Preset.graded.design())
+  for (cells, material) in strokes { trial.paint(cells, material) }
+  expect trial == Trial(trial.filter.bed.design())
+}
