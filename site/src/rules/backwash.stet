@@ -16,8 +16,12 @@ pub data Vent { x: F64, age: F64 = 0.0 }
 pub fn renew_vents(edit vents: List<Vent>, bed: Bed, seconds: F64, edit dice: Dice) {
   for edit vent in vents { vent.age += seconds }
   vents.retain(vent => vent.age < vent_seconds)
-  if bed.trapped.is_empty() or vents.any(vent => vent.age < seconds_between_vents) { return }
-  vents.push(Vent { x: F64(bed.trapped[dice.below(bed.trapped.size)].x) / units_per_cell })
+  if vents.any(vent => vent.age < seconds_between_vents) { return }
+
+  // Dirt that's buried in clay never lifts, so in the end it would draw every vent to itself.
+  dirt = bed.trapped.filter(speck => bed.cells[speck.cell()].material != :clay)
+  if dirt.is_empty() { return }
+  vents.push(Vent { x: F64(dirt[dice.below(dirt.size)].x) / units_per_cell })
 }
 
 pub fn lift_specks(edit bed: Bed, flow: Flow, vents: [Vent], seconds: F64, edit dice: Dice) {
