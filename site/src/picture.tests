@@ -1,0 +1,179 @@
+// Compares the picture with what the rules say is there, cell by cell and speck by speck.
+import test_tabs { BrowserTab, TestColor, css, role, wait }
+import ./looking {
+  color_at, colors_across, is_amber, is_blue, is_coral, is_violet, open_lab, skip, take_picture,
+}
+import ./rules/bed { Bed }
+import ./rules/designs { Preset }
+import ./rules/grid { CellId }
+import ./rules/lab { Stand }
+import ./rules/specks { Grade, Speck }
+import ./rules/trial { Trial }
+
+with test_tabs
+
+// The lab, paused, with a clean bed of this design in filter C.
+fn open_with(preset: Preset) -> BrowserTab {
+  tab = open_lab()
+  tab.click("Pause")
+  wait(300ms)
+  tab.click("Design of filter C")
+  tab.click(role(:option, preset.label))
+  wait(200ms)
+  tab
+}
+
+fn pour_for(tab: BrowserTab, time: Duration) {
+  tab.click("Pause")
+  skip(tab, time)
+  tab.click("Pause")
+  wait(300ms)
+}
+
+// Runs the design again here, until as many specks have been poured as filter C's card says.
+fn bed_in_c(tab: BrowserTab, preset: Preset) -> Bed {
+  figures = tab.texts(css(".stand-c .counts td:nth-child(2)"))
+  poured = figures.sum(text => text.to_int() else panic("not a count"))
+  var trial = Trial(preset.design())
+  while trial.filter.bed.poured.total() < poured { trial.tick() }
+  trial.filter.bed
+}
+
+// The glass shines over the columns at each side.
+fn cells_in_view() -> List<CellId> {
+  List.filled_by(grid.cell_count, cell => CellId(cell)).filter(cell => 3 <= cell % 24 < 22)
+}
+
+fn color_in(tab: BrowserTab, cell: CellId, x: F64 = 0.5, y: F64 = 0.5) -> TestColor {
+  color_at(tab, :c, F64(cell % 24) + x, F64(cell / 24) + y)
+}
+
+fn is_dark(color: TestColor) -> Bool { color.r < 20 and color.g < 35 and color.b < 50 }
+fn is_streamline(color: TestColor) -> Bool { color.b > 110 and color.g > color.r + 10 }
+
+test "no current is drawn through a cell that clay or dirt has blocked" {
+  set_time_limit(20m)
+  tab = open_with(:zigzag)
+  pour_for(tab, 44s)
+  tab.click("X-ray")
+  take_picture(tab)
+  bed = bed_in_c(tab, :zigzag)
+  blocked = cells_in_view().filter(cell => bed.cells[cell].is_blocked())
+  expect blocked.count(cell => bed.cells[cell].material == :clay) == 34
+  expect blocked.count(cell => bed.cells[cell].material != :clay) >= 5
+  for (x, y) in [(0.5, 0.5), (0.25, 0.25), (0.75, 0.25), (0.25, 0.75), (0.75, 0.75)] {
+    expect blocked.filter(cell => not is_dark(color_in(tab, cell, x: x, y: y))) == []
+  }
+
+  // The lines are there, crowded together just under the middle shelf.
+  expect colors_across(tab, :c, 24.4).count(is_streamline) >= 6
+
+  // Filter A has sealed, so even its open water is still.
+  expect tab.texts(css(".state"))[0] == "Clogged"
+  expect colors_across(tab, :a, 4.0)[2..].all(is_dark)
+}
+
+test "clay is drawn in just its own cells" {
+  set_time_limit(20m)
+  tab = open_with(:zigzag)
+  take_picture(tab)
+  design = Preset.zigzag.design()
+  shelves = cells_in_view().filter(cell => cell / 24 is 17 | 23 | 29)
+  drawn = shelves.filter(cell => is_clay(color_in(tab, cell)))
+  expect drawn == shelves.filter(cell => design[cell] == :clay)
+}
+
+fn is_clay(color: TestColor) -> Bool { color.r > color.g + 45 and color.g > color.b }
+
+test "specks are drawn where they are, in the color of their size" {
+  set_time_limit(20m)
+  tab = open_with(:zigzag)
+  pour_for(tab, 10s)
+  take_picture(tab)
+  bed = bed_in_c(tab, :zigzag)
+  for specks in [bed.suspended, bed.trapped] {
+    in_view = specks.filter(speck => 3 <= speck.cell() % 24 < 22 and speck.y > 1024)
+    for grade in [Grade.coarse, :medium] {
+      sample = in_view.filter(speck => speck.grade == grade)[..15]
+      expect sample.count(speck => is_drawn(tab, speck)) >= 11
+    }
+  }
+}
+
+fn is_drawn(tab: BrowserTab, speck: Speck) -> Bool {
+  color = color_at(tab, :c, F64(speck.x) / 1024.0, F64(speck.y) / 1024.0)
+  if speck.grade == :coarse { is_amber(color) } else { is_coral(color) }
+}
+
+test "the X-ray gives each layer the color of the widest speck that fits it" {
+  set_time_limit(20m)
+  tab = open_with(:graded)
+  tab.click("X-ray")
+  take_picture(tab)
+
+  // No streamline runs down the middle of this column.
+  [gravel, grit, sand, charcoal, cloth] =
+    [15, 21, 26, 30, 34].map(row => color_in(tab, grid.cell_at(10, row))) else panic("five layers")
+  expect is_amber(gravel) and is_amber(grit) and gravel.r > grit.r
+  expect is_coral(sand) and charcoal.r > 3 * charcoal.b and is_violet(cloth)
+}
+
+// How far down the tube the brightest part of a streamline is. Pulses are 7 cells apart, and in an
+// even flow one line is 11.25 cells from the left.
+fn pulse_depth(tab: BrowserTab) -> F64 {
+  depths = List.filled_by(28, k => 2.0 + F64(k) / 4.0)
+  depths.max_by(y => color_at(tab, :c, 11.25, y).g) else panic("no depths")
+}
+
+test "streamlines show faintly without the X-ray" {
+  set_time_limit(20m)
+  tab = open_with(:empty)
+  take_picture(tab)
+  y = pulse_depth(tab)
+  expect color_at(tab, :c, 11.25, y).g > color_at(tab, :c, 10.5, y).g + 40
+}
+
+test "pulses run down the streamlines while it pours, and up them in a backwash" {
+  set_time_limit(20m)
+  tab = open_with(:empty)
+  tab.click("X-ray")
+  for (button, low, high) in [("Pour", 0.7, 2.5), ("Backwash", -1.5, -0.2)] {
+    tab.click(button)
+    take_picture(tab)
+    before = pulse_depth(tab)
+    tab.click("Pause")
+    wait(200ms)
+    tab.click("Pause")
+    moved = (pulse_depth(tab) - before + 3.5).floor_mod(7.0) - 3.5
+    expect low < moved < high
+  }
+}
+
+// Reads a beaker's level, in steps of 50 mL.
+fn drawn_ml(tab: BrowserTab, stand: Stand, x: F64) -> Int {
+  steps = List.filled_by(30, k => color_at(tab, stand, x, 48.25 - 6.5 * (F64(k) + 0.5) / 30.0))
+  50 * steps.count(color => color.b > 95)
+}
+
+// Whether water is falling from the spout into the clear beaker.
+fn has_stream(tab: BrowserTab, stand: Stand) -> Bool {
+  List.filled_by(20, k => color_at(tab, stand, 8.0 + F64(k) / 10.0, 42.5)).any(is_streamline)
+}
+
+test "each beaker holds what its label says, and the spout runs into the right one until it clogs" {
+  set_time_limit(20m)
+  tab = open_with(:all_sand)
+  pour_for(tab, 46s)
+  take_picture(tab)
+  expect tab.texts(css(".state")) == ["Clogged", "Running clear", "Running cloudy"]
+  for (label, x) in [(".clear-ml", 3.0), (".waste-ml", 14.0)] {
+    for index, text in tab.texts(css(label)) {
+      ml = text.cut(' ').0.to_int() else panic("not an amount")
+      expect (drawn_ml(tab, Stand.all[index], x) - ml).abs() <= 50
+    }
+  }
+
+  // The spout is brass.
+  expect color_at(tab, :b, 9.5, 40.2).r > 150 and color_at(tab, :c, 14.5, 40.2).r > 150
+  expect has_stream(tab, :b) and not has_stream(tab, :a)
+}
