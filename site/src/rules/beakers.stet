@@ -22,8 +22,8 @@ pub type Beakers {
   rinses_left: Size = rinse_samples,
 }
   claim @funnel.drops < sample_ml * drops_per_ml
-  // The clear beaker is never cloudy.
-  claim @clear.specks.total() * drops_per_ml <= @clear.drops * most_specks_per_clear_ml
+  // The clear beaker never has more than one speck for each milliliter.
+  claim @clear.specks.total() * drops_per_ml <= @clear.drops
 
 pub fn Beakers.new() -> Beakers { Beakers {} }
 
@@ -42,6 +42,12 @@ pub fn Beakers.collect(edit self, water: Water) {
   claim every grade: Grade {
     @specks().get(grade) == old @specks().get(grade) + water.specks.get(grade)
   }
+
+  // Once the tube is rinsed, each 20 mL that has 20 specks or fewer is clear, and no other is.
+  spec is_full = old @funnel.drops + water.drops >= 20 * drops_per_ml
+  spec is_clear = old @rinses_left == 0 and old @funnel.specks.total() + water.specks.total() <= 20
+  claim @clear.drops
+    == old @clear.drops + (if is_full and is_clear { 20 * drops_per_ml } else { 0 })
 
   gathered = @funnel.plus(water)
   if gathered.drops < sample_ml * drops_per_ml {

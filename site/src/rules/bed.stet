@@ -52,7 +52,11 @@ pub spec fn Bed.has_layers_as_in(self, earlier: Bed) -> Bool {
 
 pub fn Bed.new(design: Design) -> Bed { Bed { cells: design.map(material => Cell { material }) } }
 
-pub fn Bed.design(self) -> Design { @cells.map(cell => cell.material) }
+pub fn Bed.design(self) -> Design {
+  claim every cell, material in result { material == @cells[cell].material }
+
+  @cells.map(cell => cell.material)
+}
 
 // Adds a speck at the surface of the water.
 pub fn Bed.pour(edit self, grade: Grade, x: specks.X, shape: u8 = 0) {

@@ -42,3 +42,25 @@ pub spec fn are_kept(pores: [Cell], before: Bed, after: Bed) -> Bool {
     if enclosure.is_closed(pores) { enclosure.count_in(after) == enclosure.count_in(before) }
   }
 }
+
+// So a layer that's too fine, from wall to wall, keeps a size of speck from all that's beneath it.
+pub proof fn a_fine_layer_encloses(cells: [Cell], row: grid.Row, grade: Grade) {
+  require cells.size == grid.cell_count and row > 0
+  require every cell in 0..grid.cell_count {
+    if grid.row_of(cell) == row { cells[cell].pore() < grade.diameter }
+  }
+
+  claim any enclosure: Enclosure {
+    enclosure.is_closed(cells)
+      and enclosure.has_beakers
+      and enclosure.grade == grade
+      and every cell in 0..grid.cell_count {
+        enclosure.region.has(cell) == (grid.row_of(cell) >= row)
+      }
+  }
+
+  spec first = row * grid.columns
+  spec region = range_list(first, grid.cell_count)
+  prove every cell in first..grid.cell_count { region[cell - first] == cell and region.has(cell) }
+  prove Enclosure { region, has_beakers: true, grade }.is_closed(cells)
+}

@@ -17,7 +17,12 @@ pub type Y = Int where 0 <= it < grid.rows * units_per_cell
 // `shape` only varies how the speck is drawn.
 pub data Speck { grade: Grade, x: X, y: Y, shape: u8 = 0 }
 
-pub fn Speck.cell(self) -> CellId { grid.cell_at(@x / units_per_cell, @y / units_per_cell) }
+pub fn Speck.cell(self) -> CellId {
+  claim 0 <= @x - grid.column_of(result) * units_per_cell < units_per_cell
+  claim 0 <= @y - grid.row_of(result) * units_per_cell < units_per_cell
+
+  grid.cell_at(@x / units_per_cell, @y / units_per_cell)
+}
 
 // How far the speck can go toward this side and still be in its cell.
 pub fn Speck.gap_to(self, side: Side) -> Int {
