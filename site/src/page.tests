@@ -1,5 +1,7 @@
 // Tests of the page's controls and words, which need no GPU.
 import test_tabs { BrowserTab, css, open_blank_tab, role, wait }
+import ./looking { on_canvas }
+import ./rules/lab { Stand }
 
 with test_tabs
 
@@ -16,6 +18,12 @@ fn choose(tab: BrowserTab, letter: Str, design: Str) {
   tab.click("Design of filter {letter}")
   tab.click(role(:option, design))
   wait(200ms)
+}
+
+fn point_at(tab: BrowserTab, stand: Stand, x: F64, y: F64) {
+  (left, top) = on_canvas(tab, stand, x, y)
+  tab.point_at(css("canvas"), left, top)
+  wait(300ms)
 }
 
 // One column of a filter's counts, for coarse, medium and fine specks.
@@ -103,4 +111,38 @@ test "the scores are the same at any speed, at any frame rate, and after a pause
   wait(last_part)
   expect tab.texts(css(".scores td:nth-child(2)")) == ["840", "480", "300"]
   expect tab.texts(css(".scores td:nth-child(3)")) == ["37", "27", "3"]
+}
+
+test "a dot of paint goes in the one cell that's under the pointer" {
+  set_time_limit(2m)
+  tab = open_page()
+  tab.click("Pause")
+  tab.click("New trial")
+  tab.click("Clay")
+  tab.click("Dot")
+  point_at(tab, :c, 5.5, 14.5)
+  expect (tab.attribute(css(".stand-c rect"), "x"), tab.attribute(css(".stand-c rect"), "y"))
+    == ("5", "14")
+  tab.pointer_down()
+  tab.pointer_up()
+
+  tab.click("Magnifier")
+  places = [
+    (Stand.c, 5.5, 14.5),
+    (:c, 4.5, 14.5),
+    (:c, 6.5, 14.5),
+    (:c, 5.5, 13.5),
+    (:c, 5.5, 15.5),
+    (:b, 5.5, 14.5),
+  ]
+  var materials = List<Text>()
+  for (stand, x, y) in places {
+    point_at(tab, stand, x, y)
+    materials.push(tab.texts(css(".caption"))[0].cut(',').0)
+  }
+
+  expect materials == ["Clay", "Gravel", "Gravel", "Gravel", "Gravel", "Gravel"]
+
+  // It was painted before the first tick, so the trial is still fair.
+  expect tab.count(css(".retest")) == 0
 }
