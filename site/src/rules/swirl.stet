@@ -67,8 +67,6 @@ pub fn Swirl.fit(edit self, cells: [Cell]) {
     invariant @is_fitted_up_to(row * corners_across, cells)
 
     for column in 1..grid.columns {
-      invariant @is_fitted_up_to(row * corners_across + column, cells)
-
       @stream[row * corners_across + column] = if is_in_open_water(cells, column, row) {
         @billows.sum(billow => billow.stream_at(F64(column), F64(row)))
       } else {

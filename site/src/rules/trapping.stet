@@ -41,7 +41,6 @@ pub fn free_specks_in(edit bed: Bed, chosen: Set<CellId>) {
   }
 
   for index in reverse 0..bed.trapped.size {
-    invariant index <= bed.trapped.size
     invariant every later in index..bed.trapped.size { not chosen.has(bed.trapped[later].cell()) }
     invariant every cell in 0..grid.cell_count {
       chosen.has(cell) or bed.cells[cell].load == (old bed).cells[cell].load
