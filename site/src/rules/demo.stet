@@ -12,11 +12,7 @@ pub data Demo { seconds_waited: Size = 0 }
 // Call this once a second.
 pub fn Demo.advance(edit self, edit trials: [Trial]) {
   // It never cuts a trial short.
-  claim if any trial in old trials {
-    not trial.status().is_finished and trial.status() != :backwashing
-  } {
-    identical(trials, old trials)
-  }
+  claim if any trial in old trials { trial.is_pouring() } { identical(trials, old trials) }
 
   is_backwashing = trials.all(trial => trial.status() == :backwashing)
   is_waiting = trials.all(trial => trial.status().is_finished or trial.status() == :backwashing)

@@ -73,6 +73,7 @@ pub fn Lab.obey(edit self, command: Command) {
   }
 
   claim @scores == old @scores
+  claim command is :toggle_demo or @demo is none
 
   // Any other command means that a person has taken over.
   @demo = if command is :toggle_demo and @demo is none { Demo {} } else { none }
@@ -86,8 +87,10 @@ pub fn Lab.obey(edit self, command: Command) {
 }
 
 pub fn Lab.tick(edit self) {
-  // Each trial runs by itself, whichever tube it's in and whatever the others hold.
-  claim if old @demo is none {
+  // Each trial runs by itself, whichever tube it's in and whatever the others hold. The demo only
+  // steps in when none is still pouring.
+  claim (@demo is none) == (old @demo is none)
+  claim if old @demo is none or any trial in old @trials { trial.ticked().is_pouring() } {
     every stand: Stand { identical(@trial(stand), (old self).trial(stand).ticked()) }
   }
 

@@ -53,6 +53,8 @@ pub fn Trial.status(self) -> Status {
   }
 }
 
+pub fn Trial.is_pouring(self) -> Bool { not @status().is_finished and @status() != :backwashing }
+
 pub fn Trial.clear_ml(self) -> Int { @filter.beakers.clear.ml() }
 
 // How much of the room in the layers is filled with dirt. A crust on top doesn't count.
@@ -75,7 +77,7 @@ pub fn Trial.paint(edit self, cells: [CellId], material: Material) {
 pub fn Trial.tick(edit self) {
   claim @has_started and @is_fair == old @is_fair
 
-  is_pouring = not @status().is_finished and @status() != :backwashing
+  is_pouring = @is_pouring()
   @has_started = true
   @filter.tick()
   if is_pouring {
