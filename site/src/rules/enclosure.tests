@@ -60,3 +60,21 @@ test "a speck that jumps a cloth is seen as a stray" {
   before.paint(grid.cell_at(0, 1), :cloth)
   expect strays(before, after).size == 1
 }
+
+test "mud only lands where it fits, even once a crust has grown all the way up to the surface" {
+  set_time_limit(3m)
+
+  // A shelf of clay with one hole in it never seals, so the whole tankful heaps up on it.
+  var filter = Filter(Preset.empty.design())
+  shelf = List.filled_by(grid.columns, column => grid.cell_at(column, 12))
+  expect filter.paint(shelf[..12] + shelf[13..], :clay)
+  filter.set_valve(:forward)
+  while filter.flow.rate > 0 {
+    surface = copy filter.bed.cells[..grid.columns]
+    filter.tick()
+    landed = filter.bed.suspended.filter(speck => speck.y == 0)
+    expect landed.filter(speck => surface[speck.cell()].pore() < speck.grade.diameter) == []
+  }
+
+  expect filter.bed.trapped.any(speck => grid.row_of(speck.cell()) == 1)
+}
