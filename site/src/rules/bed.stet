@@ -63,6 +63,9 @@ pub fn Bed.pour(edit self, grade: Grade, x: specks.X, shape: u8 = 0) {
   claim @suspended == old @suspended + [Speck { grade, x, y: 0, shape }]
   claim identical(self, Bed { ..old self, suspended: @suspended, poured: @poured })
 
+  // It fits the pores where it lands.
+  claim @cells[x / units_per_cell].pore() >= grade.diameter
+
   @suspended.push(Speck { grade, x, y: 0, shape })
   @poured.add(grade)
 }

@@ -8,8 +8,7 @@ import ./specks { Grade, Speck }
 // Some cells, and perhaps the beakers, in which the specks of one size are counted.
 pub data Enclosure { region: Region, has_beakers: Bool, grade: Grade }
 
-// Whether every way in or out is through a pore that's too narrow. Mud lands in the top row
-// whatever its pores are, so that row has to be outside.
+// Whether every way in or out is through a pore that's too narrow. The surface is one of the ways.
 pub spec fn Enclosure.is_closed(self, cells: [Cell]) -> Bool {
   cells.size == grid.cell_count and every cell in 0..grid.cell_count {
     every side: Side {
@@ -18,7 +17,7 @@ pub spec fn Enclosure.is_closed(self, cells: [Cell]) -> Bool {
       match grid.neighbor(cell, side) {
         some(next) =>
           is_inside == @region.has(next) or is_narrow or cells[next].pore() < @grade.diameter
-        none if side == :up => not is_inside
+        none if side == :up => not is_inside or is_narrow
         none if side == :down => is_inside == @has_beakers or is_narrow
         none => true
       }
@@ -45,7 +44,7 @@ pub spec fn are_kept(pores: [Cell], before: Bed, after: Bed) -> Bool {
 
 // So a layer that's too fine, from wall to wall, keeps a size of speck from all that's beneath it.
 pub proof fn a_fine_layer_encloses(cells: [Cell], row: grid.Row, grade: Grade) {
-  require cells.size == grid.cell_count and row > 0
+  require cells.size == grid.cell_count
   require every cell in 0..grid.cell_count {
     if grid.row_of(cell) == row { cells[cell].pore() < grade.diameter }
   }
