@@ -6,7 +6,8 @@ import ./pores { Cell, Material }
 import ./specks { Grade, Speck, Tally, units_per_cell }
 
 // The material of each cell.
-pub type Design = List<Material> where it.size == grid.cell_count
+pub type Design = List<Material>
+  where it.size == grid.cell_count and every cell in 0..grid.columns { it[cell] == :water }
 
 // One move is shorter than a cell, so a speck can't jump over one.
 pub type Stride = Int where 0 <= it < units_per_cell
@@ -32,6 +33,8 @@ pub type Bed {
   claim every cell in 0..grid.cell_count {
     @cells[cell].load == @trapped.sum(speck => bulk_in(cell, speck))
   }
+  // Mud lands anywhere in the top row, so nothing may ever narrow it.
+  claim every cell in 0..grid.columns { @cells[cell] == Cell { material: :water, load: 0 } }
 
 spec fn bulk_in(cell: Int, speck: Speck) -> Int {
   if speck.cell() == cell { speck.grade.bulk } else { 0 }
@@ -146,6 +149,7 @@ pub fn Bed.slide(edit self, index: Size, side: Side, stride: Stride) -> Move {
 // Traps a suspended speck where it is. The last one takes over its index.
 pub fn Bed.trap(edit self, index: Size) {
   require index < @suspended.size
+  proved require grid.row_of(@suspended[index].cell()) > 0
   claim @trapped == old @trapped + [(old @suspended)[index]]
   claim @has_specks_as_in(old self)
   claim is_permutation(@suspended + @trapped, old @suspended + old @trapped)
@@ -169,6 +173,7 @@ pub fn Bed.lift(edit self, index: Size) {
 
 // Replaces a cell's material. Its dirt stays, and narrows the new pores.
 pub fn Bed.paint(edit self, cell: CellId, material: Material) {
+  proved require grid.row_of(cell) > 0 or material == :water
   claim identical(self, Bed { ..old self, cells: @cells })
   claim every other, before in old @cells {
     @cells[other] == if other == cell { Cell { ..before, material } } else { before }

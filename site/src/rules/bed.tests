@@ -52,6 +52,7 @@ test "trapped coarse specks make gravel stop a medium one, until one of them is 
 test "a speck that's painted into cloth can't leave it" {
   var bed = with_layer(:water)
   bed.pour(:coarse, 0)
-  bed.paint(0, :cloth)
+  for _ in 0..2 { _ = bed.slide(0, :down, 1000) }
+  bed.paint(grid.cell_at(0, 1), :cloth)
   for side in Side.all { expect push(edit bed, side) == :stopped }
 }

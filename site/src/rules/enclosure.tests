@@ -1,4 +1,4 @@
-// The claims count specks. These tests follow each one, and cover the top row too.
+// The claims count specks. These tests follow each one.
 import random
 import ./designs { Preset }
 import ./drift { ticks_per_second }

@@ -67,7 +67,7 @@ fn lab_with(design: Design) -> Lab {
   lab
 }
 
-const sealed: Design = List.filled(grid.cell_count, Material.clay)
+const sealed: Design = Preset.all_sand.design().map(it => if it == :sand { :clay } else { it })
 
 fn finish(edit lab: Lab, stand: Stand) {
   while not lab.trial(stand).status().is_finished { lab.tick() }

@@ -50,8 +50,9 @@ pub fn free_specks_in(edit bed: Bed, chosen: Set<CellId>) {
   }
 }
 
-// Open water can only hold a crust that rests on something.
+// Open water can only hold a crust that rests on something, and none forms at the surface.
 fn can_hold_dirt(bed: Bed, cell: CellId) -> Bool {
+  if grid.row_of(cell) == 0 { return false }
   if bed.cells[cell].material != :water { return true }
   grid.neighbor(cell, :down) is some(below) and not bed.cells[below].is_empty()
 }
