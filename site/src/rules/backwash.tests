@@ -53,6 +53,13 @@ test "a backwash clears a clogged Zigzag, round its shelves of clay" {
   expect filter.flow.rate == clean_rate(design)
 }
 
+test "a backwash leaves no specks lying in the corners of Zigzag's shelves" {
+  set_time_limit(2m)
+  var filter = poured(Preset.zigzag.design(), 65)
+  run(edit filter, :reversed, 90)
+  expect filter.bed.washed_out.total() == filter.bed.poured.total() - filter.bed.through.total()
+}
+
 test "a backwash clears a design that nobody planned, clay and all" {
   set_time_limit(3m)
   design = random_design(each(0..8))
