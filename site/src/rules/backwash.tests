@@ -75,10 +75,19 @@ test "a backwash clears a design that nobody planned, clay and all" {
 test "wherever a backwash's water runs, it carries the specks away in the end" {
   set_time_limit(3m)
   var filter = poured(random_design(each(8..16)), 20)
-  run(edit filter, :reversed, 120)
-  left = filter.bed.suspended + filter.bed.trapped
   expect filter.bed.poured.total() > 1000
-  expect left.count(speck => filter.flow.speed_in(speck.cell()) > 0.0) == 0
+  for _ in 0..10 {
+    run(edit filter, :reversed, 30)
+    if specks_in_running_water(filter) == 0 { break }
+  }
+
+  expect specks_in_running_water(filter) == 0
+}
+
+fn specks_in_running_water(filter: Filter) -> Int {
+  (filter.bed.suspended + filter.bed.trapped).count(
+    speck => filter.flow.speed_in(speck.cell()) > 0.0
+  )
 }
 
 test "a wall of clay stops a backwash, until there's a hole in it" {

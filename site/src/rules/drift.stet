@@ -36,7 +36,12 @@ pub fn carry_specks(edit bed: Bed, flow: Flow, swirl: Swirl, edit dice: Dice) {
     is_among_grains = bed.cells[speck.cell()].material != :water
     scatter = 500.0 + (if is_among_grains { 1.5 * (across.abs() + down.abs()) } else { 0.0 })
     sideways = across + dice.between(-scatter, scatter)
-    downward = down + sinking_speed(speck.grade)
+
+    // A backwash churns specks up. If they sank, those on a shelf of clay would never leave it,
+    // since no water rises from there.
+    is_churned = flow.valve == :reversed and flow.speed_in(speck.cell()) > 0.0
+    downward =
+      down + (if is_churned { dice.between(-scatter, scatter) } else { sinking_speed(speck.grade) })
     push(edit bed, flow, index, if sideways < 0.0 { :left } else { :right }, sideways.abs())
     push(edit bed, flow, index, if downward < 0.0 { :up } else { :down }, downward.abs())
   }
