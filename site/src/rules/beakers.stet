@@ -23,13 +23,23 @@ pub type Beakers {
 }
   claim @funnel.drops < sample_ml * drops_per_ml
   // The clear beaker never has more than one speck for each milliliter.
-  claim @clear.specks.total() * drops_per_ml <= @clear.drops
+  claim specks_in(@clear) * drops_per_ml <= @clear.drops
+
+spec fn specks_in(water: Water) -> Int {
+  water.specks.coarse + water.specks.medium + water.specks.fine
+}
 
 pub fn Beakers.new() -> Beakers { Beakers {} }
 
 pub fn Beakers.drops(self) -> Int { @clear.drops + @cloudy.drops + @funnel.drops }
 
-pub fn Beakers.specks(self) -> Tally { @clear.specks.plus(@cloudy.specks).plus(@funnel.specks) }
+pub spec fn Beakers.specks(self, grade: Grade) -> Int {
+  @clear.specks.get(grade) + @cloudy.specks.get(grade) + @funnel.specks.get(grade)
+}
+
+pub spec fn Beakers.has_specks_as_in(self, earlier: Beakers) -> Bool {
+  every grade: Grade { @specks(grade) == earlier.specks(grade) }
+}
 
 // Backwashing fills the tube with clean water again.
 pub fn Beakers.rinse_again(edit self) {
@@ -40,14 +50,15 @@ pub fn Beakers.collect(edit self, water: Water) {
   require water.drops <= sample_ml * drops_per_ml
   claim @drops() == old @drops() + water.drops
   claim every grade: Grade {
-    @specks().get(grade) == old @specks().get(grade) + water.specks.get(grade)
+    @specks(grade) == old @specks(grade) + water.specks.get(grade)
   }
 
   // Once the tube is rinsed, each 20 mL that has 20 specks or fewer is clear, and no other is.
   spec is_full = old @funnel.drops + water.drops >= 20 * drops_per_ml
-  spec is_clear = old @rinses_left == 0 and old @funnel.specks.total() + water.specks.total() <= 20
+  spec is_clear = old @rinses_left == 0 and specks_in(old @funnel) + specks_in(water) <= 20
   claim @clear.drops
     == old @clear.drops + (if is_full and is_clear { 20 * drops_per_ml } else { 0 })
+  claim @rinses_left == max(old @rinses_left - (if is_full { 1 } else { 0 }), 0)
 
   gathered = @funnel.plus(water)
   if gathered.drops < sample_ml * drops_per_ml {

@@ -53,6 +53,13 @@ pub spec fn Bed.has_layers_as_in(self, earlier: Bed) -> Bool {
   every cell in 0..grid.cell_count { @cells[cell].material == earlier.cells[cell].material }
 }
 
+// Whether no layer has lost any dirt. A crust in open water may have.
+pub spec fn Bed.has_kept_dirt_of(self, earlier: Bed) -> Bool {
+  every cell in 0..grid.cell_count {
+    earlier.cells[cell].material == :water or @cells[cell].load >= earlier.cells[cell].load
+  }
+}
+
 pub fn Bed.new(design: Design) -> Bed { Bed { cells: design.map(material => Cell { material }) } }
 
 pub fn Bed.design(self) -> Design {
@@ -75,6 +82,13 @@ pub fn Bed.pour(edit self, grade: Grade, x: specks.X, shape: u8 = 0) {
 
 // Whether a speck fits through this side of its cell. It has to fit the pores on both sides.
 pub fn Bed.lets_through(self, speck: Speck, side: Side) -> Bool {
+  spec width = speck.grade.diameter
+  claim result
+    == (@cells[speck.cell()].pore() >= width and match grid.neighbor(speck.cell(), side) {
+      some(next) => @cells[next].pore() >= width
+      none => side.dx == 0
+    })
+
   if not @cells[speck.cell()].admits(speck.grade) { return false }
   next = grid.neighbor(speck.cell(), side) else return side == :up or side == :down
   @cells[next].admits(speck.grade)

@@ -39,7 +39,7 @@ pub type Filter {
   claim @flow.rate == @flow.out_of_end(@flow.valve.outlet)
   // The beakers get all the water that the tank loses, and all the specks that pass the bed.
   claim @tank_drops + @beakers.drops() == tank_ml * drops_per_ml
-  claim @beakers.specks() == @bed.through
+  claim every grade: Grade { @beakers.specks(grade) == @bed.through.get(grade) }
 
 pub fn Filter.new(design: Design) -> Filter {
   bed = Bed(design)
@@ -48,6 +48,7 @@ pub fn Filter.new(design: Design) -> Filter {
 
 pub fn Filter.set_valve(edit self, valve: Valve) {
   claim identical(@bed, old @bed) and @tank_drops == old @tank_drops
+  claim @flow.valve == valve or (valve == :forward and @tank_drops == 0 and @flow.valve == :shut)
 
   if valve == :reversed { @beakers.rinse_again() }
   is_dry = valve == :forward and @tank_drops == 0
@@ -117,6 +118,9 @@ pub fn Filter.tick(edit self) {
 
   claim @bed.has_layers_as_in(old @bed)
 
+  // Only a backwash frees a layer's dirt, so a blocked cell there stays blocked until it's cleared.
+  claim old @flow.valve == :reversed or @bed.has_kept_dirt_of(old @bed)
+
   // The beakers get just the water that flows out of the bottom row, while the tank lasts.
   spec flowing_out = max((old @flow).out_of_end(:down), 0)
   claim @beakers.drops() - old @beakers.drops()
@@ -124,12 +128,12 @@ pub fn Filter.tick(edit self) {
 
   // A sealed filter delivers nothing.
   claim if flow.is_sealed(old @bed.cells) {
-    @beakers.drops() == old @beakers.drops() and @beakers.specks() == old @beakers.specks()
+    @beakers.drops() == old @beakers.drops() and @beakers.has_specks_as_in(old @beakers)
   }
 
   // Only a backwash washes specks out, and none reaches the beakers during one.
   claim if old @flow.valve == :reversed {
-    @beakers.specks() == old @beakers.specks()
+    @beakers.has_specks_as_in(old @beakers)
   } else {
     @bed.washed_out == old @bed.washed_out
   }
@@ -150,6 +154,7 @@ pub fn Filter.tick(edit self) {
 // The tube stays full, so as much muddy water comes in at the top as the bed lets out below.
 fn Filter.pour(edit self) {
   claim enclosure.are_kept(old @bed.cells, old @bed, @bed)
+  claim identical(@bed.cells, old @bed.cells)
 
   drops = @flow.rate.clamp(0, @tank_drops)
   for _ in specks_in(@tank_drops - drops)..specks_in(@tank_drops) {
@@ -173,6 +178,7 @@ table grade_in_mud(place: Int) -> Grade {
 
 fn Filter.settle(edit self) {
   claim @bed.has_specks_as_in(old @bed) and @bed.has_layers_as_in(old @bed)
+  claim @flow.valve == :reversed or @bed.has_kept_dirt_of(old @bed)
   claim @beakers == old @beakers
     and @tank_drops == old @tank_drops
     and @flow.valve == old @flow.valve

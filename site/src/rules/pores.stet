@@ -30,6 +30,7 @@ pub fn Cell.room(self) -> Room { capacity - @load.clamp(0, capacity) }
 pub fn Cell.pore(self) -> Micrometers {
   claim result <= @material.clean_pore
   claim if @load == 0 { result == @material.clean_pore }
+  claim if @load > 0 and @material != :clay { result < @material.clean_pore }
   claim if @load >= capacity { result == 0 }
 
   narrowed = @material.clean_pore * @room() / capacity

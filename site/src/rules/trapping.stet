@@ -11,6 +11,7 @@ import ./specks { Grade, Speck, units_per_cell }
 // Traps the specks that have been caught in the last few ticks.
 pub fn trap_specks(edit bed: Bed, flow: Flow, seconds: F64, edit dice: Dice) {
   claim bed.has_specks_as_in(old bed) and bed.has_layers_as_in(old bed)
+  claim bed.has_kept_dirt_of(old bed)
 
   for index in reverse 0..bed.suspended.size {
     speck = bed.suspended[index]
@@ -25,6 +26,7 @@ pub fn trap_specks(edit bed: Bed, flow: Flow, seconds: F64, edit dice: Dice) {
 // Frees any crust that has lost what it rested on.
 pub fn crumble_loose_crust(edit bed: Bed) {
   claim bed.has_specks_as_in(old bed) and bed.has_layers_as_in(old bed)
+  claim bed.has_kept_dirt_of(old bed)
 
   var loose = Set<CellId>()
   for cell in 0..grid.cell_count {

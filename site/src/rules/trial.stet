@@ -53,9 +53,17 @@ pub fn Trial.status(self) -> Status {
   }
 }
 
-pub fn Trial.is_pouring(self) -> Bool { not @status().is_finished and @status() != :backwashing }
+pub fn Trial.is_pouring(self) -> Bool {
+  claim result == (@filter.flow.valve != :reversed and not @status().is_finished)
 
-pub fn Trial.clear_ml(self) -> Int { @filter.beakers.clear.ml() }
+  not @status().is_finished and @status() != :backwashing
+}
+
+pub fn Trial.clear_ml(self) -> Int {
+  claim 0 <= @filter.beakers.clear.drops - result * drops_per_ml < drops_per_ml
+
+  @filter.beakers.clear.ml()
+}
 
 // How much of the room in the layers is filled with dirt. A crust on top doesn't count.
 pub fn Trial.percent_used(self) -> Int {
