@@ -9,10 +9,17 @@ const seconds_to_backwash = 26
 
 pub data Demo { seconds_waited: Size = 0 }
 
+// Whether a design that someone has painted is still there.
+pub spec fn keeps_own_design(before: Trial, after: Trial) -> Bool {
+  preset_of(before.filter.bed.design()) is not none
+    or after.filter.bed.has_layers_as_in(before.filter.bed)
+}
+
 // Call this once a second.
 pub fn Demo.advance(edit self, edit trials: [Trial]) {
   // It never cuts a trial short.
   claim if any trial in old trials { trial.is_pouring() } { identical(trials, old trials) }
+  claim every index, trial in old trials { keeps_own_design(trial, trials[index]) }
 
   is_backwashing = trials.all(trial => trial.status() == :backwashing)
   is_waiting = trials.all(trial => trial.status().is_finished or trial.status() == :backwashing)
@@ -31,7 +38,6 @@ pub fn Demo.advance(edit self, edit trials: [Trial]) {
   }
 }
 
-// A design that someone has painted is never replaced.
 fn design_after(design: Design) -> Design {
   preset = preset_of(design) else return design
   preset_after(preset).design()

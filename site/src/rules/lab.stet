@@ -1,6 +1,6 @@
 // The class's three filters, which run side by side.
 import ./bed { Design }
-import ./demo { Demo }
+import ./demo { Demo, keeps_own_design }
 import ./designs { Preset }
 import ./drift { ticks_per_second }
 import ./filter { Filter, is_painted }
@@ -93,6 +93,9 @@ pub fn Lab.tick(edit self) {
   claim if old @demo is none or any trial in old @trials { trial.ticked().is_pouring() } {
     every stand: Stand { identical(@trial(stand), (old self).trial(stand).ticked()) }
   }
+
+  // It never replaces a design that someone has painted.
+  claim every index, trial in old @trials { keeps_own_design(trial.ticked(), @trials[index]) }
 
   // Every fair trial that has finished is scored, no other is, and no score ever changes.
   claim every trial in old @trials {

@@ -14,6 +14,17 @@ test "left alone, the lab scores its designs, backwashes them, and tries three m
   expect presets == [:all_gravel, :zigzag, :all_sand]
 }
 
+test "left alone again, the lab goes on testing a painted design, and moves on from the others" {
+  set_time_limit(3m)
+  var lab = Lab()
+  lab.obey(:paint(:b, [grid.cell_at(3, 20)], :clay))
+  painted = lab.filter(:b).bed.design()
+  lab.obey(:toggle_demo)
+  run(edit lab, 100)
+  expect preset_of(lab.filter(:a).bed.design()) == :all_gravel
+  expect lab.filter(:b).bed.design() == painted and lab.trial(:b).is_fair
+}
+
 test "once someone has taken over, the filters wait for them" {
   set_time_limit(3m)
   var lab = Lab()

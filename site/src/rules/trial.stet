@@ -84,6 +84,7 @@ pub fn Trial.paint(edit self, cells: [CellId], material: Material) {
 
 pub fn Trial.tick(edit self) {
   claim @has_started and @is_fair == old @is_fair
+  claim @filter.bed.has_layers_as_in(old @filter.bed)
 
   is_pouring = @is_pouring()
   @has_started = true
