@@ -1,37 +1,9 @@
 // Tests of the page's controls and words, which need no GPU.
-import test_tabs { BrowserTab, css, open_blank_tab, role, wait }
-import ./looking { on_canvas }
+import test_tabs { css, wait }
+import ./using { choose, counts, open_page, point_at }
 import ./rules/lab { Stand }
 
 with test_tabs
-
-fn open_page() -> BrowserTab {
-  tab = open_blank_tab()
-  tab.resize(1200, 800)
-  tab.set_frame_rate(10)
-  tab.visit("/")
-  wait(300ms)
-  tab
-}
-
-fn choose(tab: BrowserTab, letter: Str, design: Str) {
-  tab.click("Design of filter {letter}")
-  tab.click(role(:option, design))
-  wait(200ms)
-}
-
-fn point_at(tab: BrowserTab, stand: Stand, x: F64, y: F64) {
-  (left, top) = on_canvas(tab, stand, x, y)
-  tab.point_at(css("canvas"), left, top)
-  wait(300ms)
-}
-
-// One column of a filter's counts, for coarse, medium and fine specks.
-fn counts(tab: BrowserTab, stand: Str, heading: Str) -> List<Int> {
-  column = tab.texts(css(".stand-{stand} .counts th")).find(heading) else panic("no such column")
-  cells = tab.texts(css(".stand-{stand} .counts td:nth-child({column + 1})"))
-  cells.map(text => text.to_int() else panic("not a count"))
-}
 
 test "the page says if there's no GPU" {
   expect open_page().is_visible("This page needs WebGPU to show the filters.")

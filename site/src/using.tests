@@ -1,0 +1,48 @@
+// Helpers for the tests that work the page's controls.
+import test_tabs { BrowserTab, css, open_blank_tab, role, wait }
+import ./looking { on_canvas }
+import ./rules/lab { Stand }
+
+pub fn open_page() -> BrowserTab {
+  tab = open_blank_tab()
+  tab.resize(1200, 800)
+  tab.set_frame_rate(10)
+  tab.visit("/")
+  wait(300ms)
+  tab
+}
+
+pub fn choose(tab: BrowserTab, letter: Str, design: Str) {
+  tab.click("Design of filter {letter}")
+  tab.click(role(:option, design))
+  wait(200ms)
+}
+
+pub fn point_at(tab: BrowserTab, stand: Stand, x: F64, y: F64) {
+  (left, top) = on_canvas(tab, stand, x, y)
+  tab.point_at(css("canvas"), left, top)
+  wait(300ms)
+}
+
+// One column of a filter's counts, for coarse, medium and fine specks.
+pub fn counts(tab: BrowserTab, stand: Str, heading: Str) -> List<Int> {
+  column = tab.texts(css(".stand-{stand} .counts th")).find(heading) else panic("no such column")
+  cells = tab.texts(css(".stand-{stand} .counts td:nth-child({column + 1})"))
+  cells.map(text => text.to_int() else panic("not a count"))
+}
+
+pub fn design_names(tab: BrowserTab) -> List<Text> { tab.texts(css(".filter-card header > button")) }
+
+pub fn paint_at(tab: BrowserTab, stand: Stand, x: F64, y: F64) {
+  point_at(tab, stand, x, y)
+  tab.pointer_down()
+  tab.pointer_up()
+  wait(200ms)
+}
+
+// Backwashes the filters, and leaves the lab alone until it has gone on to other designs.
+pub fn let_demo_move_on(tab: BrowserTab) {
+  for button in ["Backwash", "Run by itself", "Fast forward"] { tab.click(button) }
+  wait(7s)
+  tab.click("Fast forward")
+}
