@@ -1,5 +1,7 @@
 // Tests of taking a change back.
+import random
 import test_tabs { wait }
+import ./rules/designs { Preset }
 import ./using { choose, counts, design_names, let_demo_move_on, open_page, paint_at }
 
 with test_tabs
@@ -39,4 +41,32 @@ test "a design that's undone by mistake can be brought back" {
   tab.click("Redo")
   wait(300ms)
   expect design_names(tab)[1] == "Your design" and tab.is_disabled("Redo")
+}
+
+test "each Undo and Redo changes just the tube that its step did, whatever came between" {
+  set_time_limit(5m)
+  var rng = random.new(u64(each(0..3)))
+  tab = open_page()
+
+  // A step is a tube, and the design that it's to get back.
+  var done = List<(Int, Text)>(), undone = List<(Int, Text)>()
+  for round in 0..24 {
+    if round == 8 { let_demo_move_on(tab) }
+    var names = design_names(tab)
+    (roll, tube, label) = (rng.below(5), rng.below(3), Preset.all[rng.below(7)].label)
+    if roll < 2 and done.pop() is some((changed, name)) {
+      undone.push((changed, replace(edit names[changed], name)))
+      tab.click("Undo")
+    } else if roll == 2 and undone.pop() is some((changed, name)) {
+      done.push((changed, replace(edit names[changed], name)))
+      tab.click("Redo")
+    } else if names[tube] != label {
+      done.push((tube, replace(edit names[tube], label)))
+      undone.clear()
+      choose(tab, "ABC"[tube..tube + 1], label)
+    }
+
+    wait(200ms)
+    expect design_names(tab) == names and tab.is_disabled("Undo") == done.is_empty()
+  }
 }
