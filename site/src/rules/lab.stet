@@ -6,6 +6,7 @@ import ./drift { ticks_per_second }
 import ./filter { Filter, is_painted }
 import ./flow { Valve }
 import ./grid { CellId }
+import ./history { History }
 import ./pores { Material }
 import ./scores { Score }
 import ./trial { Trial }
@@ -22,12 +23,18 @@ pub type Command =
   | start_over
   | set_valve(Valve)
   | load(Stand, Design)
+  | begin_stroke
   | paint(Stand, List<CellId>, Material)
+  | undo
+  | redo
 
+// `stroke` is the tube that the paint is going on, once it has made a step in the history.
 pub type Lab {
   trials: List<Trial>,
   pub readonly scores: List<Score> = [],
   pub readonly demo: Demo? = Demo {},
+  pub readonly history: History = History(),
+  stroke: Stand? = none,
   ticks: Size = 0,
 } where trials.size == 3
   // A design has one score at most.
@@ -42,6 +49,8 @@ pub fn Lab.new() -> Lab {
 pub fn Lab.trial(self, stand: Stand) -> read Trial { @trials[Int(stand)] }
 
 pub fn Lab.filter(self, stand: Stand) -> read Filter { @trial(stand).filter }
+
+pub fn Lab.designs(self) -> List<Design> { @trials.map(trial => trial.filter.bed.design()) }
 
 pub fn Lab.obey(edit self, command: Command) {
   // Paint goes in the chosen cells of the chosen tube, and nowhere else.
@@ -68,7 +77,19 @@ pub fn Lab.obey(edit self, command: Command) {
           == (before.is_fair
             and (not before.has_started or after.filter.bed.cells == before.filter.bed.cells))
         and after.has_started == before.has_started
+      :undo | :redo => identical(after, before) or (after.is_fair and not after.has_started)
       else => identical(after, before)
+    }
+  }
+
+  // Undo and Redo change one tube at most.
+  claim if command is :undo | :redo {
+    every one: Stand {
+      every other: Stand {
+        one == other
+          or identical(@trial(one), (old self).trial(one))
+          or identical(@trial(other), (old self).trial(other))
+      }
     }
   }
 
@@ -77,12 +98,27 @@ pub fn Lab.obey(edit self, command: Command) {
 
   // Any other command means that a person has taken over.
   @demo = if command is :toggle_demo and @demo is none { Demo {} } else { none }
+  if command is not :paint(_, _, _) { @stroke = none }
+  designs = @designs()
   match command {
-    :toggle_demo => {}
+    :toggle_demo | :begin_stroke => {}
     :start_over => for edit trial in @trials { trial = Trial(trial.filter.bed.design()) }
     :set_valve(valve) => for edit trial in @trials { trial.set_valve(valve) }
-    :load(stand, design) => @trials[Int(stand)] = Trial(design)
-    :paint(stand, cells, material) => @trials[Int(stand)].paint(cells, material)
+    :load(stand, design) => {
+      if design != designs[Int(stand)] { @history.record(stand, designs) }
+      @trials[Int(stand)] = Trial(design)
+    }
+    :paint(stand, cells, material) => {
+      @trials[Int(stand)].paint(cells, material)
+      if @stroke != stand and @filter(stand).bed.design() != designs[Int(stand)] {
+        @history.record(stand, designs)
+        @stroke = stand
+      }
+    }
+    :undo | :redo => {
+      step = if command is :undo { @history.undo(designs) } else { @history.redo(designs) }
+      if step is some((stand, design)) { @trials[Int(stand)] = Trial(design) }
+    }
   }
 }
 

@@ -132,3 +132,23 @@ test "a design gets the same score in any tube, whenever it starts and whatever 
 
   expect score_of(lab, Preset.zigzag.design()) == (380, 20)
 }
+
+test "a stroke is one step, and paint that changes no layer is none" {
+  var lab = Lab()
+  first = lab.designs()
+  lab.obey(:paint(:b, [grid.cell_at(3, 5)], :water))
+  expect not lab.history.can_undo()
+  for column in 0..3 { lab.obey(:paint(:b, [grid.cell_at(column, 20)], :clay)) }
+  second = lab.designs()
+  lab.obey(:begin_stroke)
+  lab.obey(:paint(:b, [grid.cell_at(9, 20)], :clay))
+  for (command, designs) in [
+    (Command.undo, second),
+    (Command.undo, first),
+    (Command.undo, first),
+    (Command.redo, second),
+  ] {
+    lab.obey(command)
+    expect lab.designs() == designs
+  }
+}

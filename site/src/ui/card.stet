@@ -2,8 +2,8 @@
 import extra/data_table { column }
 import widgets/menus
 import ../rules/designs { Preset, preset_of }
-import ./painting
 import ./reading { Count, Reading }
+import ./session
 
 pub view Card(reading: Reading) {
   live preset = preset_of(reading.design)
@@ -19,7 +19,7 @@ pub view Card(reading: Reading) {
         for choice in Preset.all {
           <menus.Option
             selected={@preset == choice}
-            on.click={painting.load(reading.stand, choice.design())}
+            on.click={session.send(:load(reading.stand, choice.design()))}
           >
             {choice.label}
           </menus.Option>

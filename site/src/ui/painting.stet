@@ -1,8 +1,6 @@
 // The brush, and where the pointer is.
 import shading { Vec2, vec2 }
-import extra/undo
 import ../draw/layout
-import ../rules/bed { Design }
 import ../rules/brush { Place, Shape }
 import ../rules/filter { can_paint }
 import ../rules/grid { CellId }
@@ -17,13 +15,6 @@ pub var material = Material.sand
 pub var shape = Shape.layer
 pub var spot: Spot? = none
 var is_pressed = false
-var history = undo.History<List<Design>>.new(100)
-
-// The designs as they were when the latest stroke began, until it has been seen to change them.
-var before_stroke: List<Design>? = none
-
-live designs = session.readings.map(reading => reading.design)
-pub live can_undo = @history.can_undo()
 
 pub fn choose_material(chosen: Material) {
   @material = chosen
@@ -47,7 +38,7 @@ pub fn press(event: PointerEvent) {
   if event.button != 0 { return }
   @spot = locate(event, stand_under(event))
   @is_pressed = not inspecting.is_magnifying
-  @before_stroke = @designs
+  if @is_pressed { session.send(:begin_stroke) }
   follow(event)
 }
 
@@ -55,7 +46,7 @@ pub fn press(event: PointerEvent) {
 pub fn follow(event: PointerEvent) {
   if @is_pressed and @spot is some(last) {
     here = locate(event, last.stand)
-    paint_cells(last.stand, @shape.stroke(last.place, here.place))
+    session.send(:paint(last.stand, @shape.stroke(last.place, here.place), @material))
     @spot = here
   } else {
     @spot = locate(event, stand_under(event))
@@ -64,28 +55,6 @@ pub fn follow(event: PointerEvent) {
 
 pub fn release() { @is_pressed = false }
 pub fn leave() { (@spot, @is_pressed) = (none, false) }
-
-fn paint_cells(stand: Stand, cells: List<CellId>) {
-  paint = @material
-  design = @designs.get(Int(stand)) else return
-  changes_design = cells.any(cell => can_paint(cell, paint) and design[cell] != paint)
-  if changes_design and @before_stroke.take() is some(before) { @history.record(before) }
-  session.send(:paint(stand, cells, paint))
-}
-
-pub fn load(stand: Stand, design: Design) {
-  if @designs.get(Int(stand)) != design { @history.record(@designs) }
-  session.send(:load(stand, design))
-}
-
-// Each filter that gets its earlier design back starts a new trial.
-pub fn take_back() {
-  var earlier = copy @designs
-  @history.undo(edit earlier)
-  for index, design in earlier {
-    if design != @designs[index] { session.send(:load(Stand.all[index], design)) }
-  }
-}
 
 fn stand_under(event: PointerEvent) -> Stand {
   slot = event.x / max(event.width, 1.0) * F64(Stand.all.size)

@@ -3,6 +3,7 @@ import icons { Icon }
 import ../rules/brush { Shape }
 import ../rules/pores { Material }
 import ./painting
+import ./session
 
 table purpose(material: Material) -> Str {
   :gravel   => "900 µm, holds coarse specks"
@@ -43,10 +44,19 @@ pub view Palette() {
         class="ghost icon"
         aria-label="Undo"
         data-tip="Undo"
-        disabled={not painting.can_undo}
-        on.click={painting.take_back()}
+        disabled={not session.can_undo}
+        on.click={session.send(:undo)}
       >
         <Icon name={icons.undo_2}/>
+      </button>
+      <button
+        class="ghost icon"
+        aria-label="Redo"
+        data-tip="Redo"
+        disabled={not session.can_redo}
+        on.click={session.send(:redo)}
+      >
+        <Icon name={icons.redo_2}/>
       </button>
     </div>
   </section>

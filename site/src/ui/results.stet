@@ -2,7 +2,6 @@
 import fields { Fields }
 import extra/data_table { column }
 import ../rules/filter { tank_ml }
-import ./painting
 import ./session
 
 const chart_width = 215.0
@@ -96,5 +95,5 @@ pub view Scores() {
 
 fn bring_back(name: Str) {
   score = session.results.first_where(it => it.name == name) else return
-  painting.load(:b, score.design)
+  session.send(:load(:b, score.design))
 }

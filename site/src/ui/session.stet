@@ -21,6 +21,8 @@ pub var readings: List<Reading> = []
 pub var results: List<Score> = []
 pub var caption: Text? = none
 pub var is_demo = true
+pub var can_undo = false
+pub var can_redo = false
 pub var is_paused = false
 pub var is_fast = false
 pub var has_gpu: Bool? = none
@@ -74,6 +76,7 @@ task play {
       @readings = Stand.all.map(stand => Reading.of(stand, lab.trial(stand)))
       if @results != lab.scores { @results = lab.scores }
       @is_demo = lab.demo is not none
+      (@can_undo, @can_redo) = (lab.history.can_undo(), lab.history.can_redo())
       @caption = inspecting.caption_for(lab)
       next_reading = now + ms_between_readings
     }

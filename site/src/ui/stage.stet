@@ -28,7 +28,7 @@ pub view Stage() {
             <button
               class="primary small retest"
               data-tip="It was changed mid-trial, so this run won't be scored"
-              on.click={painting.load(reading.stand, reading.design)}
+              on.click={session.send(:load(reading.stand, reading.design))}
             >
               "Test {reading.stand.letter} from clean"
             </button>
