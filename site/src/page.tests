@@ -1,6 +1,6 @@
 // Tests of the page's controls and words, which need no GPU.
 import test_tabs { css, wait }
-import ./using { choose, counts, open_page, point_at }
+import ./using { choose, counts, materials_at, open_page, point_at }
 import ./rules/lab { Stand }
 
 with test_tabs
@@ -98,22 +98,8 @@ test "a dot of paint goes in the one cell that's under the pointer" {
   tab.pointer_down()
   tab.pointer_up()
 
-  tab.click("Magnifier")
-  places = [
-    (Stand.c, 5.5, 14.5),
-    (:c, 4.5, 14.5),
-    (:c, 6.5, 14.5),
-    (:c, 5.5, 13.5),
-    (:c, 5.5, 15.5),
-    (:b, 5.5, 14.5),
-  ]
-  var materials = List<Text>()
-  for (stand, x, y) in places {
-    point_at(tab, stand, x, y)
-    materials.push(tab.texts(css(".caption"))[0].cut(',').0)
-  }
-
-  expect materials == ["Clay", "Gravel", "Gravel", "Gravel", "Gravel", "Gravel"]
+  places = [(Stand.c, 5, 14), (:c, 4, 14), (:c, 6, 14), (:c, 5, 13), (:c, 5, 15), (:b, 5, 14)]
+  expect materials_at(tab, places) == ["Clay", "Gravel", "Gravel", "Gravel", "Gravel", "Gravel"]
 
   // It was painted before the first tick, so the trial is still fair.
   expect tab.count(css(".retest")) == 0

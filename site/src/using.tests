@@ -46,3 +46,16 @@ pub fn let_demo_move_on(tab: BrowserTab) {
   wait(7s)
   tab.click("Fast forward")
 }
+
+// What the magnifier says is in the middle of each of these cells.
+pub fn materials_at(tab: BrowserTab, places: [(Stand, Int, Int)]) -> List<Text> {
+  tab.click("Magnifier")
+  var materials = List<Text>()
+  for (stand, column, row) in places {
+    point_at(tab, stand, F64(column) + 0.5, F64(row) + 0.5)
+    materials.push(tab.texts(css(".caption"))[0].cut(',').0)
+  }
+
+  tab.click("Magnifier")
+  materials
+}

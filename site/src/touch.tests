@@ -1,0 +1,29 @@
+// Tests of painting with a finger.
+import test_tabs { BrowserTab, css, wait }
+import ./looking { on_canvas }
+import ./rules/lab { Stand }
+import ./using { materials_at, open_page }
+
+with test_tabs
+
+fn open_with_dots_of_clay() -> BrowserTab {
+  tab = open_page()
+  for button in ["Pause", "Clay", "Dot"] { tab.click(button) }
+  tab
+}
+
+fn middle_of(tab: BrowserTab, stand: Stand, column: Int, row: Int) -> (F64, F64) {
+  on_canvas(tab, stand, F64(column) + 0.5, F64(row) + 0.5)
+}
+
+test "a second finger doesn't smear paint from the first" {
+  set_time_limit(2m)
+  tab = open_with_dots_of_clay()
+  ((left, y), (right, _)) = (middle_of(tab, :b, 2, 14), middle_of(tab, :b, 20, 14))
+  tab.finger_down(css("canvas"), left, y)
+  tab.finger_down(css("canvas"), right, y, finger: 2)
+  tab.finger_move(css("canvas"), left + 1.0, y)
+  for finger in [2, 1] { tab.finger_up(finger: finger) }
+  wait(200ms)
+  expect materials_at(tab, [(Stand.b, 2, 14), (:b, 11, 14)]) == ["Clay", "Gravel"]
+}
