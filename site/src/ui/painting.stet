@@ -14,7 +14,9 @@ pub data Spot { stand: Stand, at: Vec2, place: Place }
 pub var material = Material.sand
 pub var shape = Shape.layer
 pub var spot: Spot? = none
-var is_pressed = false
+
+// The id of the pointer that's making a stroke. Until it lifts, any other finger is ignored.
+var painter: Int? = none
 
 pub fn choose_material(chosen: Material) {
   @material = chosen
@@ -35,16 +37,18 @@ pub fn cells_under_brush(stand: Stand) -> List<CellId> {
 }
 
 pub fn press(event: PointerEvent) {
-  if event.button != 0 { return }
+  if event.button != 0 or is_ignored(event) { return }
   @spot = locate(event, stand_under(event))
-  @is_pressed = not inspecting.is_magnifying
-  if @is_pressed { session.send(:begin_stroke) }
+  if inspecting.is_magnifying { return }
+  @painter = event.id
+  session.send(:begin_stroke)
   follow(event)
 }
 
 // A stroke stays in the filter where it began.
 pub fn follow(event: PointerEvent) {
-  if @is_pressed and @spot is some(last) {
+  if is_ignored(event) { return }
+  if @painter is not none and @spot is some(last) {
     here = locate(event, last.stand)
     session.send(:paint(last.stand, @shape.stroke(last.place, here.place), @material))
     @spot = here
@@ -53,8 +57,15 @@ pub fn follow(event: PointerEvent) {
   }
 }
 
-pub fn release() { @is_pressed = false }
-pub fn leave() { (@spot, @is_pressed) = (none, false) }
+pub fn release(event: PointerEvent) {
+  if not is_ignored(event) { @painter = none }
+}
+
+pub fn leave(event: PointerEvent) {
+  if not is_ignored(event) { (@spot, @painter) = (none, none) }
+}
+
+fn is_ignored(event: PointerEvent) -> Bool { @painter is some(id) and id != event.id }
 
 fn stand_under(event: PointerEvent) -> Stand {
   slot = event.x / max(event.width, 1.0) * F64(Stand.all.size)

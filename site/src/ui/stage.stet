@@ -16,9 +16,9 @@ pub view Stage() {
       on.mount={session.draw_on(element)}
       on.pointerdown={painting.press(event)}
       on.pointermove={painting.follow(event)}
-      on.pointerup={painting.release()}
-      on.pointercancel={painting.leave()}
-      on.pointerleave={painting.leave()}
+      on.pointerup={painting.release(event)}
+      on.pointercancel={painting.leave(event)}
+      on.pointerleave={painting.leave(event)}
     ></canvas>
     <div class="chalk">
       for reading in session.readings {
