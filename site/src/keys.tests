@@ -1,6 +1,10 @@
 // Tests of painting and looking with only a keyboard.
+import random
 import test_tabs { BrowserTab, css, wait }
-import ./using { open_page }
+import ./rules/brush { Place, Shape }
+import ./rules/grid
+import ./rules/lab { Stand }
+import ./using { design_names, materials_at, open_page }
 
 with test_tabs
 
@@ -32,4 +36,38 @@ test "the keyboard can paint a cell, and hold the magnifier over it" {
   expect caption_after(tab, ["enter"]).starts_with("Gravel, 0% full.")
   expect caption_after(tab, ["right"]).starts_with("Cloth, 0% full. Its pores are 80 µm")
   expect caption_after(tab, ["up", "up"]) == "Open water"
+}
+
+fn press_many(tab: BrowserTab, count: Int, forward: Str, back: Str) {
+  for _ in 0..count.abs() {
+    tab.press(if count > 0 { forward } else { back })
+  }
+}
+
+test "the keyboard makes any brush's stroke anywhere in any tube, and it's one step to undo" {
+  set_time_limit(5m)
+  seed = each(0..3)
+  var rng = random.new(u64(seed))
+  (stand, shape) = (Stand.all[seed], Shape.all[seed])
+  from = Place { column: 3 + rng.below(14), row: 15 + rng.below(18) }
+  tab = open_page()
+  names = design_names(tab)
+  for button in ["Pause", "Clay", shape.label] { tab.press_in(button, "enter") }
+
+  // The brush starts in the middle of B's top layer.
+  tab_to_picture(tab)
+  press_many(tab, (seed - 1) * grid.columns + from.column - 12, "right", "left")
+  press_many(tab, from.row - 12, "down", "up")
+  for _ in 0..3 { tab.press("shift+right") }
+  wait(200ms)
+
+  stroke = shape.stroke(from, Place { ..from, column: from.column + 3 })
+  places = [(-3, 0), (-1, 0), (0, 0), (3, 0), (4, 0), (1, 1), (1, -3)].map(
+    ((across, down)) => (stand, from.column + across, from.row + down)
+  )
+  expect materials_at(tab, places).map(it => it == "Clay")
+    == places.map(((_, column, row)) => stroke.has(grid.cell_at(column, row)))
+  tab.press_in("Undo", "enter")
+  wait(200ms)
+  expect design_names(tab) == names
 }
