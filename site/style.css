@@ -53,7 +53,7 @@ main {
 .stage { grid-area: stage; position: relative; margin: 0; padding: 0; overflow: hidden; }
 .stage canvas, .chalk { position: absolute; inset: 0; width: 100%; height: 100%; }
 .stage canvas { cursor: crosshair; touch-action: none; }
-.caption {
+.caption, .keys-hint {
   position: absolute;
   inset: 0.4rem 0 auto;
   width: fit-content;
@@ -64,6 +64,10 @@ main {
   background: var(--panel);
   pointer-events: none;
 }
+.keys-hint { top: 2.9rem; }
+.keys-hint, .chalk .cursor { display: none; }
+canvas:focus-visible ~ .keys-hint, canvas:focus-visible ~ .chalk .cursor { display: block; }
+.stage canvas:focus-visible { outline-offset: -3px; }
 .no-gpu { position: absolute; inset: 1rem 1rem auto; }
 .chalk { display: flex; pointer-events: none; user-select: none; }
 .share { position: relative; flex: 1; min-width: 0; }
@@ -73,6 +77,7 @@ main {
 .chalk text { paint-order: stroke; stroke: #0d181bb0; stroke-width: 0.25; stroke-linejoin: round; }
 .chalk line { stroke: var(--chalk); stroke-width: 0.12; stroke-dasharray: 0.5; }
 .chalk rect { fill: #ffffff55; }
+.chalk .cursor { fill: none; stroke: var(--clear); stroke-width: 0.25; }
 .chalk .amount { font-size: 1.75px; font-weight: 700; fill: white; }
 
 /* The cards */

@@ -5,6 +5,7 @@ import ./rules/lab { Stand }
 import ./ui/card { Card }
 import ./ui/controls { Controls }
 import ./ui/inspecting { Instruments }
+import ./ui/keys
 import ./ui/palette { Palette }
 import ./ui/results { Chart, Scores }
 import ./ui/session
@@ -12,9 +13,7 @@ import ./ui/stage { Stage }
 
 view Page() {
   // A phone only has room for one filter at a time.
-  var shown = Stand.b
-
-  <main class="dark showing-{@shown.name}">
+  <main class="dark showing-{keys.stand.name}">
     <header class="top">
       <hgroup>
         <h1>"The Filter That Clogs"</h1>
@@ -27,8 +26,8 @@ view Page() {
       class="filter-tabs"
       aria-label="Filter to show"
       items={Stand.all}
-      selected={@shown}
-      on.select={@shown = value}
+      selected={keys.stand}
+      on.select={keys.show(value)}
     >
       view label(stand) { "Show {stand.letter}" }
     </tabs.Tabs>

@@ -58,7 +58,9 @@ test "the keyboard makes any brush's stroke anywhere in any tube, and it's one s
   tab_to_picture(tab)
   press_many(tab, (seed - 1) * grid.columns + from.column - 12, "right", "left")
   press_many(tab, from.row - 12, "down", "up")
-  for _ in 0..3 { tab.press("shift+right") }
+  tab.key_down("shift")
+  for _ in 0..3 { tab.press("right") }
+  tab.key_up("shift")
   wait(200ms)
 
   stroke = shape.stroke(from, Place { ..from, column: from.column + 3 })

@@ -17,6 +17,7 @@ pub var spot: Spot? = none
 
 // The id of the pointer that's making a stroke. Until it lifts, any other finger is ignored.
 var painter: Int? = none
+pub live is_pressed = @painter is not none
 
 pub fn choose_material(chosen: Material) {
   @material = chosen
@@ -32,8 +33,17 @@ pub fn choose_shape(chosen: Shape) {
 pub fn cells_under_brush(stand: Stand) -> List<CellId> {
   here = @spot else return []
   if here.stand != stand or inspecting.is_magnifying { return [] }
-  paint = @material
-  @shape.stroke(here.place, here.place).filter(cell => can_paint(cell, paint))
+  chosen = @material
+  @shape.stroke(here.place, here.place).filter(cell => can_paint(cell, chosen))
+}
+
+pub fn paint(stand: Stand, from: Place, to: Place) {
+  session.send(:paint(stand, @shape.stroke(from, to), @material))
+}
+
+// Moves the brush or puts it away, unless it's in the middle of a pointer's stroke.
+pub fn point_at(here: Spot?) {
+  if not @is_pressed { @spot = here }
 }
 
 pub fn press(event: PointerEvent) {
@@ -48,9 +58,9 @@ pub fn press(event: PointerEvent) {
 // A stroke stays in the filter where it began.
 pub fn follow(event: PointerEvent) {
   if is_ignored(event) { return }
-  if @painter is not none and @spot is some(last) {
+  if @is_pressed and @spot is some(last) {
     here = locate(event, last.stand)
-    session.send(:paint(last.stand, @shape.stroke(last.place, here.place), @material))
+    paint(last.stand, last.place, here.place)
     @spot = here
   } else {
     @spot = locate(event, stand_under(event))

@@ -4,6 +4,7 @@ import widgets/tabs
 import ../draw/layout { whole }
 import ../rules/grid
 import ./inspecting
+import ./keys
 import ./painting
 import ./reading { Reading }
 import ./session
@@ -11,7 +12,9 @@ import ./session
 pub view Stage() {
   <tabs.Panel id="filters" class="stage">
     <canvas
-      role="img"
+      role="application"
+      tabindex="0"
+      aria-describedby="keys-hint"
       aria-label="Muddy water runs through three glass tubes, whose layers trap its colored specks."
       on.mount={session.draw_on(element)}
       on.pointerdown={painting.press(event)}
@@ -19,7 +22,13 @@ pub view Stage() {
       on.pointerup={painting.release(event)}
       on.pointercancel={painting.leave(event)}
       on.pointerleave={painting.leave(event)}
+      on.keydown={keys.press(event)}
+      on.keyup={if event.key == "Tab" { keys.show_cursor() }}
+      on.blur={painting.point_at(none)}
     ></canvas>
+    <p id="keys-hint" class="keys-hint">
+      "The arrow keys move, Enter paints, and Shift with an arrow draws a line."
+    </p>
     <div class="chalk">
       for reading in session.readings {
         <div class="share">
@@ -62,6 +71,9 @@ view Chalk(reading: Reading) {
     }
     for cell in painting.cells_under_brush(reading.stand) {
       <rect x={grid.column_of(cell)} y={grid.row_of(cell)} width="1" height="1" rx="0.2"/>
+    }
+    if painting.spot is some(spot) and spot.stand == reading.stand {
+      <circle class="cursor" cx={spot.at.x} cy={spot.at.y} r="0.8"/>
     }
   </svg>
 }

@@ -1,0 +1,57 @@
+// Moves the brush and the magnifier by the keyboard, a cell at a time.
+import ../draw/layout
+import ../rules/brush { Place }
+import ../rules/grid { CellId, Side }
+import ../rules/lab { Stand }
+import ./inspecting
+import ./painting { Spot }
+import ./session
+
+// The cursor is in the filter that a phone would show, so it's never out of sight.
+pub var stand = Stand.b
+var cell: CellId = grid.cell_at(grid.columns / 2, grid.first_bed_row)
+
+// A run of arrow keys with Shift held is one stroke.
+var is_mid_stroke = false
+
+pub fn show(chosen: Stand) { @stand = chosen }
+
+pub fn show_cursor() {
+  painting.point_at(Spot { stand: @stand, at: layout.center_of(@cell), place: place_of(@cell) })
+}
+
+pub fn press(event: KeyEvent) {
+  if event.ctrl or event.alt or event.meta or painting.is_pressed { return }
+  was_mid_stroke = replace(edit @is_mid_stroke, false)
+  side = side_of(event.key)
+  if side is none and event.key is not "Enter" | " " { return }
+  event.prevent_default()
+
+  start = @cell
+  is_painting = (side is none or event.shift) and not inspecting.is_magnifying
+  if side is some(way) { step(way, may_leave_tube: not is_painting) }
+  show_cursor()
+  if not is_painting { return }
+  if not was_mid_stroke { session.send(:begin_stroke) }
+  painting.paint(@stand, place_of(start), place_of(@cell))
+  @is_mid_stroke = event.shift
+}
+
+table side_of(key: Str) -> Side? {
+  "ArrowUp" => :up
+  "ArrowDown" => :down
+  "ArrowLeft" => :left
+  "ArrowRight" => :right
+  else => none
+}
+
+fn step(side: Side, may_leave_tube: Bool) {
+  if grid.neighbor(@cell, side) is some(next) {
+    @cell = next
+  } else if may_leave_tube and side.dx != 0 and Stand.all.get(Int(@stand) + side.dx) is some(beside) {
+    @stand = beside
+    @cell = grid.cell_at(grid.columns - 1 - grid.column_of(@cell), grid.row_of(@cell))
+  }
+}
+
+fn place_of(cell: CellId) -> Place { Place { column: grid.column_of(cell), row: grid.row_of(cell) } }
