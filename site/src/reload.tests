@@ -1,7 +1,7 @@
 // Tests that a class's work outlasts the page.
 import test_tabs { BrowserTab, css, wait }
 import ./rules/lab { Stand }
-import ./using { choose, design_names, materials_at, open_page, paint_at }
+import ./using { choose, design_names, let_demo_move_on, materials_at, open_page, paint_at }
 
 with test_tabs
 
@@ -32,4 +32,48 @@ test "a painted design and its score are still there after a reload" {
   expect scored(tab).has("Your design 1")
   tab.click(css(".scores button", text: "Your design 1"))
   expect materials_at(tab, [(Stand.b, 9, 14), (:b, 9, 15)]) == ["Clay", "Gravel"]
+}
+
+type Change = pick | paint | keys | undo | redo
+
+fn make(tab: BrowserTab, change: Change) {
+  match change {
+    :pick => choose(tab, "C", "All sand")
+    :paint => paint_at(tab, :a, 5.5, 30.5)
+    :keys => tab.press_in(css("canvas"), "enter")
+    :undo => {
+      make(tab, :pick)
+      choose(tab, "C", "Zigzag")
+      tab.click("Undo")
+    }
+    :redo => {
+      make(tab, :undo)
+      tab.click("Redo")
+    }
+  }
+
+  wait(200ms)
+}
+
+test "however a design was changed, a reload shows it as it was left" {
+  set_time_limit(3m)
+  tab = open_page()
+  first = design_names(tab)
+  make(tab, each(Change.all))
+  changed = design_names(tab)
+  reload(tab)
+  expect design_names(tab) == changed and changed != first
+}
+
+test "two tabs keep each other's work, even if one is left to run by itself" {
+  set_time_limit(5m)
+  (one, other) = (open_page(), open_page())
+  score_a_seal(one, :a)
+  score_a_seal(other, :c)
+  one.close()
+  let_demo_move_on(other)
+  expect design_names(other) == ["All gravel", "Zigzag", "Your design"]
+  reload(other)
+  expect design_names(other) == ["Your design", "Coarse to fine", "Your design"]
+  expect scored(other).sorted() == ["Your design 1", "Your design 2"]
 }
