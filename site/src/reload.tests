@@ -77,3 +77,13 @@ test "two tabs keep each other's work, even if one is left to run by itself" {
   expect design_names(other) == ["Your design", "Coarse to fine", "Your design"]
   expect scored(other).sorted() == ["Your design 1", "Your design 2"]
 }
+
+test "the lab opens as new if what was saved can't be read" {
+  set_time_limit(2m)
+  tab = open_page()
+  first = design_names(tab)
+  tab.store(:local, "tubes", each(`{"designs":[]}`, `{"designs":[["clay"],["clay"],["clay"]]}`))
+  tab.store(:local, "results", "[1,")
+  reload(tab)
+  expect design_names(tab) == first and scored(tab).is_empty()
+}

@@ -37,13 +37,14 @@ pub type Lab {
   stroke: Stand? = none,
   ticks: Size = 0,
 } where trials.size == 3
-  // A design has one score at most.
-  claim every later in 0..@scores.size {
-    every earlier in 0..later { @scores[earlier].design != @scores[later].design }
-  }
+  claim scores.has_each_design_once(@scores)
 
-pub fn Lab.new() -> Lab {
-  Lab { trials: Stand.all.map(stand => Trial(stand.first_design.design())) }
+pub fn first_designs() -> List<Design> { Stand.all.map(stand => stand.first_design.design()) }
+
+pub fn Lab.new(designs: List<Design> = first_designs(), earlier_scores: List<Score> = []) -> Lab {
+  var kept = List<Score>()
+  scores.merge(edit kept, earlier_scores)
+  Lab { trials: designs.map(design => Trial(design)), scores: kept }
 }
 
 pub fn Lab.trial(self, stand: Stand) -> read Trial { @trials[Int(stand)] }

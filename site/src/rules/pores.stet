@@ -1,4 +1,5 @@
 // What a filter is made of, and how trapped dirt narrows its pores.
+import json { Json }
 import ./specks { Grade }
 
 pub type Micrometers = Int where 0 <= it <= 1200
@@ -14,6 +15,8 @@ pub table Material | label: Str | clean_pore: Micrometers | grip: F64 {
   clay             | "Clay"     | 0                       | 0.0
   water            | "Water"    | 1200                    | 0.2
 }
+
+pub Material is Json
 
 // The bulk of specks that would fill a cell.
 pub const capacity = 100

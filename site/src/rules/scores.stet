@@ -1,9 +1,11 @@
 // The class's results, with one for each design that has had a fair trial.
+import json { Json }
 import ./bed { Design }
 import ./designs { preset_of }
 import ./trial { Trial }
 
 pub data Score { name: Text, design: Design, clear_ml: Int, percent_used: Int }
+pub Score is Json
 
 pub spec fn is_due(trial: Trial) -> Bool { trial.is_fair and trial.status().is_finished }
 
@@ -34,6 +36,25 @@ pub fn record(edit scores: List<Score>, trial: Trial) {
   if scores.any(score => score.design == design) { return }
   (clear_ml, percent_used) = (trial.clear_ml(), trial.percent_used())
   scores.push(Score { name: name_for(design, scores), design, clear_ml, percent_used })
+}
+
+pub spec fn has_each_design_once(scores: [Score]) -> Bool {
+  every later in 0..scores.size {
+    every earlier in 0..later { scores[earlier].design != scores[later].design }
+  }
+}
+
+// Adds the scores of the designs that have none yet. They're named afresh, since two lists may have
+// given one name to different designs.
+pub fn merge(edit scores: List<Score>, others: [Score]) {
+  claim if has_each_design_once(old scores) { has_each_design_once(scores) }
+  claim scores.size >= old scores.size and scores[..old scores.size] == old scores
+  claim every other in others { scores.any(score => score.design == other.design) }
+
+  for other in others {
+    if scores.any(score => score.design == other.design) { continue }
+    scores.push(Score { ..other, name: name_for(other.design, scores) })
+  }
 }
 
 fn name_for(design: Design, scores: [Score]) -> Text {

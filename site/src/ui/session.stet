@@ -8,6 +8,7 @@ import ../rules/lab { Command, Lab, Stand }
 import ../rules/scores { Score }
 import ./inspecting
 import ./reading { Reading }
+import ./saving
 
 const fast_speed = 4.0
 
@@ -56,8 +57,8 @@ task find_gpu {
 
 // The lab is kept on the CPU, so it outlasts a lost GPU.
 task play {
-  var lab = Lab(), scene: Scene? = none
-  for _ in 0..head_start_seconds * ticks_per_second { lab.tick() }
+  var lab = saving.open_lab(), scene: Scene? = none
+  run(edit lab, head_start_seconds * ticks_per_second)
 
   var last_frame = await Window.next_frame(), next_reading = 0.0, ticks_due = 0.25
   loop {
@@ -70,8 +71,8 @@ task play {
     ticks_due -= F64(ticks)
 
     given = replace(edit @commands, [])
-    for command in given { lab.obey(command) }
-    for _ in 0..ticks { lab.tick() }
+    if not given.is_empty() { obey(edit lab, given) }
+    run(edit lab, ticks)
     if now >= next_reading or not given.is_empty() {
       @readings = Stand.all.map(stand => Reading.of(stand, lab.trial(stand)))
       if @results != lab.scores { @results = lab.scores }
@@ -94,4 +95,17 @@ task play {
       )
     }
   }
+}
+
+// Only a person's designs are saved, or an idle tab's demo would replace them.
+fn obey(edit lab: Lab, given: [Command]) {
+  before = lab.designs()
+  for command in given { lab.obey(command) }
+  saving.save_designs(before, lab.designs())
+}
+
+fn run(edit lab: Lab, ticks: Int) {
+  scored = lab.scores.size
+  for _ in 0..ticks { lab.tick() }
+  saving.save_scores(lab.scores[scored..])
 }
