@@ -158,6 +158,7 @@ aside h2 { margin: 0 0 0.35rem; font-size: 0.72rem; letter-spacing: 0.08em; text
 .chart line { stroke: var(--rule); }
 .chart text { font-size: 9px; text-anchor: end; fill: var(--muted-foreground); }
 .chart polyline { fill: none; stroke: var(--stand); stroke-width: 2; stroke-linecap: round; stroke-linejoin: round; }
+.new-class { margin-top: 0.4rem; }
 .scores button { height: auto; min-height: 1.3rem; font-size: inherit; }
 
 /* A narrow window stacks the parts, and scrolls. */

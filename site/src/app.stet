@@ -1,4 +1,5 @@
 // The page. rules/ has the world, draw/ has its shaders, and ui/ has the controls round them.
+import widgets/dialog
 import widgets/tabs
 import widgets/tooltips
 import ./rules/lab { Stand }
@@ -8,8 +9,12 @@ import ./ui/inspecting { Instruments }
 import ./ui/keys
 import ./ui/palette { Palette }
 import ./ui/results { Chart, Scores }
+import ./ui/saving
 import ./ui/session
 import ./ui/stage { Stage }
+
+// The class's work is only erased once someone has agreed to that.
+claim before saving.erase() { dialog.confirm returned true }
 
 view Page() {
   // A phone only has room for one filter at a time.
@@ -42,5 +47,6 @@ view Page() {
       <Scores/>
     </aside>
     <tooltips.Tooltips/>
+    <dialog.ConfirmDialog/>
   </main>
 }

@@ -87,3 +87,19 @@ test "the lab opens as new if what was saved can't be read" {
   reload(tab)
   expect design_names(tab) == first and scored(tab).is_empty()
 }
+
+test "a new class starts from nothing, but only if someone says yes" {
+  set_time_limit(2m)
+  tab = open_page()
+  first = design_names(tab)
+  score_a_seal(tab, :b)
+  for (answer, is_erased) in [("Cancel", false), ("Erase", true)] {
+    tab.click("New class…")
+    tab.click(answer)
+    wait(300ms)
+    for _ in 0..2 {
+      expect (design_names(tab) == first, scored(tab).is_empty()) == (is_erased, is_erased)
+      reload(tab)
+    }
+  }
+}

@@ -90,6 +90,7 @@ pub view Scores() {
         }
       </data_table.Table>
     }
+    <button class="ghost small new-class" on.click={session.start_new_class()}>"New class…"</button>
   </section>
 }
 

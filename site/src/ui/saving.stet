@@ -9,7 +9,9 @@ import ../rules/scores { Score }
 data Tubes { designs: List<Design> } where designs.size == 3
 Tubes is Json
 
-live tubes = storage.slot("tubes", Tubes { designs: lab.first_designs() })
+fn first_tubes() -> Tubes { Tubes { designs: lab.first_designs() } }
+
+live tubes = storage.slot("tubes", first_tubes())
 
 // A change to the rules that alters a design's score needs a new key here, since a design that has
 // a score is never scored again.
@@ -25,4 +27,9 @@ pub fn save_designs(before: [Design], after: [Design]) {
 
 pub fn save_scores(added: [Score]) {
   if not added.is_empty() { @results.change(it => scores.merge(edit it, added)) }
+}
+
+pub fn erase() {
+  @tubes.set(first_tubes())
+  @results.set([])
 }

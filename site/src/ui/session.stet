@@ -2,6 +2,7 @@
 import browser
 import gpu
 import graphics
+import widgets/dialog
 import ../draw/scene { Scene }
 import ../rules/drift { ticks_per_second }
 import ../rules/lab { Command, Lab, Stand }
@@ -28,6 +29,7 @@ pub var is_paused = false
 pub var is_fast = false
 pub var has_gpu: Bool? = none
 var is_gpu_new = false
+var is_class_new = false
 var screen: HTMLCanvasElement? = none
 
 // These wait for the next frame.
@@ -40,6 +42,16 @@ pub fn send(command: Command) { @commands.push(command) }
 pub fn toggle_pause() { @is_paused = not @is_paused }
 pub fn toggle_fast() { @is_fast = not @is_fast }
 pub fn draw_on(canvas: HTMLCanvasElement) { @screen = canvas }
+
+pub action start_new_class() {
+  skip if running
+
+  detail = "This erases every design and result that's saved in this browser."
+  if await dialog.confirm("Start a new class?", detail: detail, accept: "Erase", is_destructive: true) {
+    saving.erase()
+    @is_class_new = true
+  }
+}
 
 // A browser may take its GPU away, as after a long sleep, and then have none for a while.
 task find_gpu {
@@ -70,6 +82,7 @@ task play {
     ticks = ticks_due.to_int_clamped()
     ticks_due -= F64(ticks)
 
+    if replace(edit @is_class_new, false) { lab = Lab() }
     given = replace(edit @commands, [])
     if not given.is_empty() { obey(edit lab, given) }
     run(edit lab, ticks)
