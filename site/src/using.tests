@@ -31,7 +31,9 @@ pub fn counts(tab: BrowserTab, stand: Str, heading: Str) -> List<Int> {
   cells.map(text => text.to_int() else panic("not a count"))
 }
 
-pub fn design_names(tab: BrowserTab) -> List<Text> { tab.texts(css(".filter-card header > button")) }
+pub fn design_names(tab: BrowserTab) -> List<Text> {
+  tab.texts(css(".filter-card header > button"))
+}
 
 pub fn paint_at(tab: BrowserTab, stand: Stand, x: F64, y: F64) {
   point_at(tab, stand, x, y)

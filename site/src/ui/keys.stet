@@ -38,20 +38,24 @@ pub fn press(event: KeyEvent) {
 }
 
 table side_of(key: Str) -> Side? {
-  "ArrowUp" => :up
-  "ArrowDown" => :down
-  "ArrowLeft" => :left
+  "ArrowUp"    => :up
+  "ArrowDown"  => :down
+  "ArrowLeft"  => :left
   "ArrowRight" => :right
-  else => none
+  else         => none
 }
 
 fn step(side: Side, may_leave_tube: Bool) {
   if grid.neighbor(@cell, side) is some(next) {
     @cell = next
-  } else if may_leave_tube and side.dx != 0 and Stand.all.get(Int(@stand) + side.dx) is some(beside) {
+  } else if may_leave_tube
+      and side.dx != 0
+      and Stand.all.get(Int(@stand) + side.dx) is some(beside) {
     @stand = beside
     @cell = grid.cell_at(grid.columns - 1 - grid.column_of(@cell), grid.row_of(@cell))
   }
 }
 
-fn place_of(cell: CellId) -> Place { Place { column: grid.column_of(cell), row: grid.row_of(cell) } }
+fn place_of(cell: CellId) -> Place {
+  Place { column: grid.column_of(cell), row: grid.row_of(cell) }
+}

@@ -17,7 +17,9 @@ live tubes = storage.slot("tubes", first_tubes())
 // a score is never scored again.
 live results = storage.slot("results", List<Score>())
 
-pub fn open_lab() -> Lab { Lab(designs: @tubes.value.designs, earlier_scores: @results.value) }
+pub fn open_lab() -> Lab {
+  Lab(designs: @tubes.value.designs, earlier_scores: @results.value)
+}
 
 pub fn save_designs(before: [Design], after: [Design]) {
   for index, design in after {

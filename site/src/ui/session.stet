@@ -47,7 +47,12 @@ pub action start_new_class() {
   skip if running
 
   detail = "This erases every design and result that's saved in this browser."
-  if await dialog.confirm("Start a new class?", detail: detail, accept: "Erase", is_destructive: true) {
+  if await dialog.confirm(
+    "Start a new class?",
+    detail: detail,
+    accept: "Erase",
+    is_destructive: true,
+  ) {
     saving.erase()
     @is_class_new = true
   }
