@@ -1,7 +1,8 @@
 // Compares the picture with what the rules say is there, cell by cell and speck by speck.
 import test_tabs { BrowserTab, TestColor, css, role, wait }
 import ./looking {
-  color_at, colors_across, is_amber, is_blue, is_coral, is_violet, open_lab, skip, take_picture,
+  average, color_at, colors_across, is_amber, is_blue, is_coral, is_violet, open_lab, skip,
+  take_picture,
 }
 import ./rules/bed { Bed }
 import ./rules/designs { Preset }
@@ -9,6 +10,7 @@ import ./rules/grid { CellId }
 import ./rules/lab { Stand }
 import ./rules/specks { Grade, Speck }
 import ./rules/trial { Trial }
+import ./using { choose, paint_at }
 
 with test_tabs
 
@@ -176,4 +178,37 @@ test "each beaker holds what its label says, and the spout runs into the right o
   // The spout is brass.
   expect color_at(tab, :b, 9.5, 40.2).r > 150 and color_at(tab, :c, 14.5, 40.2).r > 150
   expect has_stream(tab, :b) and not has_stream(tab, :a)
+}
+
+// The lab, paused, once every filter is running clear and its open water is muddy.
+fn open_muddy() -> BrowserTab {
+  tab = open_lab()
+  skip(tab, 14s)
+  take_picture(tab)
+  tab.set_gpu_drawing(false)
+  tab.click("Pause")
+  wait(200ms)
+  tab
+}
+
+fn has_clean_water(tab: BrowserTab, stand: Stand) -> Bool {
+  is_blue(average(colors_across(tab, stand, 6.0)))
+}
+
+// Which beaker the brass spout is over.
+fn spout_of(tab: BrowserTab, stand: Stand) -> Str {
+  match (color_at(tab, stand, 9.5, 40.2).r > 150, color_at(tab, stand, 14.5, 40.2).r > 150) {
+    (true, false) => "clear"
+    (false, true) => "cloudy"
+    else => "neither"
+  }
+}
+
+test "a new trial shows nothing of the last one, even while it's paused" {
+  set_time_limit(20m)
+  tab = open_muddy()
+  tab.set_gpu_drawing(true)
+  tab.click("New trial")
+  take_picture(tab)
+  expect (has_clean_water(tab, :b), spout_of(tab, :b)) == (true, "cloudy")
 }
