@@ -212,3 +212,23 @@ test "a new trial shows nothing of the last one, even while it's paused" {
   take_picture(tab)
   expect (has_clean_water(tab, :b), spout_of(tab, :b)) == (true, "cloudy")
 }
+
+test "while it's paused, each tube's water and spout agree with its card after any change" {
+  set_time_limit(20m)
+  tab = open_muddy()
+  paint_at(tab, :b, 5.5, 14.5)
+  tab.set_gpu_drawing(true)
+  choose(tab, "A", "Zigzag")
+  tab.set_gpu_drawing(false)
+  wait(3s)
+  take_picture(tab)
+  expect tab.texts(css(".state")) == ["Rinsing", "Running clear", "Running clear"]
+  expect Stand.all.map(stand => (has_clean_water(tab, stand), spout_of(tab, stand)))
+    == [(true, "cloudy"), (false, "clear"), (false, "clear")]
+
+  tab.set_gpu_drawing(false)
+  for button in ["Backwash", "Pour"] { tab.click(button) }
+  wait(3s)
+  take_picture(tab)
+  expect tab.texts(css(".state"))[2] == "Rinsing" and spout_of(tab, :c) == "cloudy"
+}
