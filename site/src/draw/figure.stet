@@ -16,7 +16,7 @@ import ./shapes { Pen, shade_area }
 import ./tube
 import ./xray
 
-// What the GPU has been told about a filter.
+// What the GPU has been told about a filter. `is_new_trial` lasts for one frame.
 pub type Figure {
   design: Design,
   grains: Buffer<Grain>,
@@ -26,6 +26,8 @@ pub type Figure {
   cells: Grid<Probe>,
   swing: F32 = 1,
   traveled: F32 = 0,
+  poured: Int = 0,
+  is_new_trial: Bool = false,
 }
 
 pub fn Figure.new(filter: Filter) -> Figure {
@@ -41,11 +43,19 @@ pub fn Figure.new(filter: Filter) -> Figure {
 }
 
 pub fn Figure.update(edit self, filter: Filter, seconds: F32) {
-  if filter.bed.design() != @design { self = Figure(filter) }
+  @is_new_trial = filter.bed.poured.total() < @poured
+  @poured = filter.bed.poured.total()
+  if filter.bed.design() != @design {
+    @design = filter.bed.design()
+    @grains = Buffer.of(grains.of_design(@design))
+  }
+
   @trapped = Buffer.of(filter.bed.trapped.map(Dot.of))
   @suspended = Buffer.of(filter.bed.suspended.map(Dot.of))
+
+  // The spout finishes its swing even while the lab is paused.
   swing_speed: F32 = if filter.beakers.last_verdict == :clear { -8 } else { 8 }
-  @swing = clamp(@swing + swing_speed * seconds, -1, 1)
+  @swing = if @is_new_trial { 1 } else { clamp(@swing + swing_speed * max(seconds, 0.01), -1, 1) }
   @glassware = Glassware.of(filter, @swing)
   @cells = probes.measure(filter)
   @traveled =
@@ -53,7 +63,7 @@ pub fn Figure.update(edit self, filter: Filter, seconds: F32) {
 }
 
 pub fn Figure.advance_haze(self, edit frame: Frame, key: Size, seconds: F32) -> Texture {
-  haze.advance(edit frame, key, @cells, @suspended, seconds)
+  haze.advance(edit frame, key, @cells, @suspended, seconds, @is_new_trial)
 }
 
 // `offset` is how far along the bench the filter stands.

@@ -19,9 +19,10 @@ pub fn advance(
   cells: Grid<Probe>,
   suspended: Buffer<Dot>,
   seconds: F32,
+  is_new_trial: Bool,
 ) -> Texture {
   (width, height) = (grid.columns * pixels_per_cell, grid.rows * pixels_per_cell)
-  kept = exp(-seconds / fading_seconds)
+  kept: F32 = if is_new_trial { 0 } else { exp(-seconds / fading_seconds) }
   frame.render_to_persistent_texture(key, width, height, (edit pass, before) => {
     pass.camera = Camera2d { top_left: tube.corner(), size: tube.size() }
     pass.fill_with_alpha(:replace, pixel => {
