@@ -10,7 +10,7 @@ import ./rules/grid { CellId }
 import ./rules/lab { Stand }
 import ./rules/specks { Grade, Speck }
 import ./rules/trial { Trial }
-import ./using { choose, paint_at }
+import ./using { choose, paint_at, point_at }
 
 with test_tabs
 
@@ -83,6 +83,17 @@ test "clay is drawn in just its own cells" {
   shelves = cells_in_view().filter(cell => cell / 24 is 17 | 23 | 29)
   drawn = shelves.filter(cell => is_clay(color_in(tab, cell)))
   expect drawn == shelves.filter(cell => design[cell] == :clay)
+}
+
+test "clay that's painted over dirt is still drawn as clay, and not as sludge" {
+  set_time_limit(20m)
+  tab = open_lab()
+  skip(tab, 12s)
+  tab.click("Clay")
+  paint_at(tab, :b, 5.5, 20.5)
+  point_at(tab, :a, 5.5, 5.5)
+  take_picture(tab)
+  expect colors_across(tab, :b, 20.5).count(color => color.r > 110 and is_clay(color)) >= 30
 }
 
 fn is_clay(color: TestColor) -> Bool { color.r > color.g + 45 and color.g > color.b }
