@@ -4,6 +4,7 @@ import graphics { Grid }
 import shading { Vec2, vec2 }
 import ../rules/filter { Filter }
 import ../rules/grid { CellId }
+import ../rules/pores { Cell }
 import ../rules/specks { units_per_cell }
 import ./layout
 
@@ -22,13 +23,20 @@ pub fn measure(filter: Filter) -> Grid<Probe> {
       velocity: velocity_in(filter, cell),
       passing: F32(passing) / whole_flow,
       pore: F32(contents.pore()),
-      plugged: if contents.is_blocked() and contents.load > 0 { 1 } else { 0 },
+      plugged: if is_plugged(contents) { 1 } else { 0 },
     })
   }
 
   var probes = Grid.filled(grid.columns, grid.rows, Probe {})
   probes.cells = Buffer.of(found)
   probes
+}
+
+fn is_plugged(cell: Cell) -> Bool {
+  // Sludge marks just the cells that are blocked, and wouldn't be if they were clean.
+  claim result == (cell.pore() == 0 and Cell { ..cell, load: 0 }.pore() > 0)
+
+  cell.is_blocked() and cell.load > 0
 }
 
 fn velocity_in(filter: Filter, cell: CellId) -> Vec2 {
