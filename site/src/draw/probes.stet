@@ -36,7 +36,7 @@ fn is_plugged(cell: Cell) -> Bool {
   // Sludge marks just the cells that are blocked, and wouldn't be if they were clean.
   claim result == (cell.pore() == 0 and Cell { ..cell, load: 0 }.pore() > 0)
 
-  cell.is_blocked() and cell.load > 0
+  cell.is_blocked() and cell.material != :clay
 }
 
 fn velocity_in(filter: Filter, cell: CellId) -> Vec2 {
