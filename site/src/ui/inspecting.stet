@@ -58,7 +58,8 @@ pub view Instruments() {
     </p>
     if @is_xray {
       <p class="hint">
-        "Each cell has the color of the widest speck that fits it. The lines follow the water."
+        "Each cell has the color of the widest speck that fits it, but open water and blocked "
+        "cells are dark. The lines follow the water."
       </p>
     }
   </section>
