@@ -45,6 +45,13 @@ fn velocity_in(filter: Filter, cell: CellId) -> Vec2 {
 
   [up, down, left, right] = filter.flow.outflows[cell]
   (eddy_x, eddy_y) = filter.swirl.velocity_in(cell, 0.5, 0.5)
+  spec is_blocked = filter.bed.cells[cell].pore() == 0
+  prove if is_blocked {
+    every side: grid.Side { filter.flow.out_of(cell, side) == 0 }
+  }
+
+  prove if is_blocked { right - left == 0 and down - up == 0 }
+  prove if is_blocked { eddy_x == 0.0 and eddy_y == 0.0 }
   vec2(F32(right - left), F32(down - up)) / F32(2 * units_per_cell) + vec2(F32(eddy_x), F32(eddy_y))
 }
 
