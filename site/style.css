@@ -99,7 +99,7 @@ canvas:focus-visible ~ .keys-hint, canvas:focus-visible ~ .chalk .cursor { displ
 .state { margin-left: auto; font-size: 0.8rem; font-weight: 600; white-space: nowrap; }
 .is-clear { color: var(--clear); }
 .is-cloudy { color: #dcb27a; }
-.is-clogged { color: #ff8577; }
+.is-sealed, .is-too_slow, .is-clogged { color: #ff8577; }
 
 .counts { border: none; border-radius: 0; background: none; --row-background: var(--panel); }
 .counts :is(th, td, tr) { height: auto; padding: 0 0.15rem; border: none; font-size: 0.72rem; background: none; box-shadow: none; }

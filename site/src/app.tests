@@ -89,7 +89,7 @@ test "a stroke of clay is drawn where it's painted, stops the water, and can be 
   take_picture(tab)
   (clay, grit) = (average(colors_across(tab, :b, 22.5)), average(colors_across(tab, :b, 23.5)))
   expect clay.r > clay.g + 30 and grit.r < grit.g + 20
-  expect tab.texts(css(".state")) == ["Rinsing", "Clogged", "Rinsing"]
+  expect tab.texts(css(".state")) == ["Rinsing", "Sealed by clay", "Rinsing"]
   expect tab.has_text(css(".cards"), "Your design")
   expect tab.texts(css(".retest")) == ["Test B from clean"]
 

@@ -1,6 +1,6 @@
 // Tests of the page's controls and words, which need no GPU.
 import test_tabs { css, wait }
-import ./using { choose, counts, materials_at, open_page, point_at }
+import ./using { choose, counts, materials_at, open_page, paint_at, point_at }
 import ./rules/lab { Stand }
 
 with test_tabs
@@ -103,4 +103,18 @@ test "a dot of paint goes in the one cell that's under the pointer" {
 
   // It was painted before the first tick, so the trial is still fair.
   expect tab.count(css(".retest")) == 0
+}
+
+test "a card says when clay has sealed its filter, which is still scored" {
+  set_time_limit(2m)
+  tab = open_page()
+  tab.click("Pause")
+  tab.click("New trial")
+  tab.click("Clay")
+  paint_at(tab, :b, 5.5, 22.5)
+  expect tab.texts(css(".state")) == ["Rinsing", "Sealed by clay", "Rinsing"]
+  expect counts(tab, "b", "Poured") == [0, 0, 0]
+  tab.click("Pause")
+  wait(400ms)
+  expect tab.texts(css(".scores td")) == ["Your design 1", "0", "0"]
 }

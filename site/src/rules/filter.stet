@@ -110,7 +110,7 @@ pub fn Filter.paint(edit self, cells: [CellId], material: Material) -> Bool {
   true
 }
 
-pub fn Filter.ml_per_second(self) -> F64 { F64(@flow.rate * ticks_per_second) / drops_per_ml }
+pub fn Filter.ml_per_second(self) -> F64 { water.ml_per_second(@flow.rate) }
 
 pub fn Filter.tick(edit self) {
   // No speck gets past pores that were too narrow for it when the tick began.

@@ -1,31 +1,46 @@
-// A test of one design: a clean bed and a full tank, which pours until it's empty or the bed clogs.
-import ./bed { Design }
+// A test of one design: a clean bed and a full tank, which pours until it's empty or the water
+// stops.
+import ./bed { Bed, Design }
 import ./drift { ticks_per_second }
 import ./filter { Filter }
-import ./flow { Valve }
+import ./flow { Flow, Valve }
 import ./grid { CellId }
 import ./pores { Material }
+import ./seal
 import ./water { drops_per_ml }
 
-const clogged_ml_per_second = 0.2
+const stopped_ml_per_second = 0.2
 
 pub table Status | label: Str       | is_finished: Bool {
   rinsing        | "Rinsing"        | false
   clear          | "Running clear"  | false
   cloudy         | "Running cloudy" | false
+  sealed         | "Sealed by clay" | true
+  too_slow       | "Too slow"       | true
   clogged        | "Clogged"        | true
   emptied        | "Tank empty"     | true
   backwashing    | "Backwashing"    | false
 }
 
 // A trial is fair until someone interferes with it. `history` has the milliliters of clear water
-// after each second of pouring.
+// after each second of pouring. `status_if_stopped` is kept, since it's too slow to work out at
+// every tick.
 pub type Trial {
   pub readonly filter: Filter,
   pub readonly is_fair: Bool = true,
   pub readonly has_started: Bool = false,
   pub readonly history: List<Int> = [0],
   ticks_poured: Size = 0,
+  status_if_stopped: Status,
+}
+  claim @status_if_stopped == why_it_stops(@filter.bed.design())
+
+// What's to blame if the water stops in a bed of this design.
+fn why_it_stops(design: Design) -> Status {
+  clean = Bed(design).cells
+  if seal.is_found_in(clean) { return :sealed }
+  clean_ml_per_second = water.ml_per_second(Flow.through(clean, :forward).rate)
+  if clean_ml_per_second < stopped_ml_per_second { :too_slow } else { :clogged }
 }
 
 pub fn Trial.new(design: Design) -> Trial {
@@ -34,7 +49,7 @@ pub fn Trial.new(design: Design) -> Trial {
 
   var filter = Filter(design)
   filter.set_valve(:forward)
-  Trial { filter }
+  Trial { filter, status_if_stopped: why_it_stops(design) }
 }
 
 pub fn Trial.status(self) -> Status {
@@ -45,7 +60,7 @@ pub fn Trial.status(self) -> Status {
 
   if @filter.flow.valve == :reversed { return :backwashing }
   if @filter.tank_drops == 0 { return :emptied }
-  if @filter.ml_per_second() < clogged_ml_per_second { return :clogged }
+  if @filter.ml_per_second() < stopped_ml_per_second { return @status_if_stopped }
   match @filter.beakers.last_verdict {
     :rinse => :rinsing
     :clear => :clear
@@ -79,7 +94,9 @@ pub fn Trial.set_valve(edit self, valve: Valve) {
 
 // A design may be changed until its trial's first tick.
 pub fn Trial.paint(edit self, cells: [CellId], material: Material) {
-  if @filter.paint(cells, material) and @has_started { @is_fair = false }
+  if not @filter.paint(cells, material) { return }
+  if @has_started { @is_fair = false }
+  @status_if_stopped = why_it_stops(@filter.bed.design())
 }
 
 pub fn Trial.tick(edit self) {

@@ -1,4 +1,6 @@
+import random
 import ./designs { Preset }
+import ./scores { Score }
 
 // Returns each status that the trial goes through.
 fn finish(edit trial: Trial) -> List<Status> {
@@ -45,4 +47,157 @@ test "a design that's painted before its first tick starts just as if it had bee
   var trial = Trial(Preset.graded.design())
   for (cells, material) in strokes { trial.paint(cells, material) }
   expect trial == Trial(trial.filter.bed.design())
+}
+
+// A bed of one material, with clay at the columns and bed rows that are chosen.
+fn with_clay(material: Material, is_clay: fn(Int, Int) -> Bool) -> Design {
+  var design = List.filled(grid.cell_count, Material.water)
+  for cell in 12 * 24..36 * 24 {
+    design[cell] = if is_clay(cell % 24, cell / 24 - 12) { :clay } else { material }
+  }
+
+  design
+}
+
+fn is_maze_wall(column: Int, row: Int) -> Bool {
+  (row % 4 == 1 and column != 0) or (row % 4 == 3 and column != 23)
+}
+
+fn maze_of(material: Material) -> Design { with_clay(material, is_maze_wall) }
+
+fn bed_row(row: Int) -> List<CellId> {
+  List.filled_by(24, column => CellId((12 + row) * 24 + column))
+}
+
+fn scored_ml(trial: Trial) -> List<Int> {
+  var found = List<Score>()
+  scores.record(edit found, trial)
+  found.map(score => score.clear_ml)
+}
+
+test "a row or a diagonal of clay is sealed at once, and scores nothing" {
+  is_diagonal = each(false, true)
+  trial = Trial(with_clay(:sand, (column, row) => row == if is_diagonal { column } else { 10 }))
+  expect trial.status().label == "Sealed by clay" and scored_ml(trial) == [0]
+}
+
+test "a row of clay with one gap pours for 16 seconds, and then it's clogged" {
+  set_time_limit(2m)
+  var trial = Trial(with_clay(:sand, (column, row) => row == 10 and column != 12))
+  expect finish(edit trial) == [:rinsing, :clogged]
+  expect trial.history.size - 1 == 16
+}
+
+test "a maze of cloth is too slow at once, and scores nothing" {
+  trial = Trial(maze_of(:cloth))
+  expect trial.filter.ml_per_second().to_fixed(2) == "0.10"
+  expect trial.status().label == "Too slow" and scored_ml(trial) == [0]
+}
+
+test "a maze of sand is slow but runs, so it's clogged when it stops" {
+  set_time_limit(3m)
+  var trial = Trial(maze_of(:sand))
+  expect trial.filter.ml_per_second().to_fixed(2) == "0.32"
+  expect finish(edit trial) == [:rinsing, :clogged]
+  expect trial.history.size - 1 == 202
+}
+
+test "clay seals a dirty bed, and a dot of water opens it again, but it isn't scored" {
+  set_time_limit(2m)
+  var trial = Trial(Preset.graded.design())
+  for _ in 0..20 * ticks_per_second { trial.tick() }
+  trial.paint(bed_row(10), :clay)
+  expect trial.status() == :sealed and trial.percent_used() > 0 and scored_ml(trial) == []
+  trial.paint([bed_row(10)[12]], :water)
+  expect trial.status().label == "Running clear"
+  expect finish(edit trial).last() == :clogged and scored_ml(trial) == []
+}
+
+test "a filter that dirt has stopped is blamed on its design as it's painted now" {
+  set_time_limit(2m)
+  var trial = Trial(Preset.upside_down.design())
+  expect finish(edit trial).last() == :clogged
+
+  // These rows are under the crust and the dirty cloth, which stay as they are.
+  for cell in 16 * 24..36 * 24 { trial.paint([cell], maze_of(:cloth)[cell]) }
+  expect trial.status() == :too_slow
+  trial.paint([bed_row(21)[0]], :clay)
+  expect trial.status() == :sealed
+  for row in 4..24 { trial.paint(bed_row(row), :gravel) }
+  expect trial.status() == :clogged
+}
+
+test "a backwash or an empty tank comes before a seal" {
+  set_time_limit(2m)
+  var trial = Trial(Preset.empty.design())
+  expect finish(edit trial).last() == :emptied
+  trial.paint(bed_row(10), :clay)
+  expect trial.status() == :emptied
+  trial = Trial(trial.filter.bed.design())
+  trial.set_valve(:reversed)
+  expect trial.status() == :backwashing
+  trial.set_valve(:forward)
+  expect trial.status() == :sealed
+}
+
+// Wets each cell that's beside a wet one, from the surface on, until no more get wet.
+fn wets_the_outlet(design: Design) -> Bool {
+  var wet = List.filled_by(36 * 24, cell => cell < 24), before = List<Bool>()
+  while wet != before {
+    before = wet
+    for cell in 24..36 * 24 {
+      is_beside_wet = wet[cell - 24]
+        or (cell < 35 * 24 and wet[cell + 24])
+        or (cell % 24 > 0 and wet[cell - 1])
+        or (cell % 24 < 23 and wet[cell + 1])
+      if is_beside_wet and design[cell] != :clay { wet[cell] = true }
+    }
+  }
+
+  wet[35 * 24..].has(true)
+}
+
+test "a spotless filter is never clogged, and is sealed just when clay leaves no way down" {
+  set_time_limit(2m)
+  var rng = random.new(1), seen = List<Status>()
+  for round in 0..200 {
+    // Two cells in five of clay often seal a bed, but only a maze is slow, if its walls are whole.
+    trial = Trial(with_clay(:cloth, (column, row) => if round % 2 == 0 {
+      rng.below(5) < 2
+    } else {
+      is_maze_wall(column, row) != (rng.below(60) == 0)
+    }))
+
+    expected: Status = if not wets_the_outlet(trial.filter.bed.design()) {
+      :sealed
+    } else if trial.filter.ml_per_second() < 0.2 {
+      :too_slow
+    } else {
+      :rinsing
+    }
+
+    expect trial.status() == expected
+    seen.push(expected)
+  }
+
+  expect seen.has(:sealed) and seen.has(:too_slow) and seen.has(:rinsing)
+}
+
+// Tick, clear mL and % full.
+table finish_of(preset: Preset) -> (Int, Int, Int) {
+  :graded      => (3498, 840, 37)
+  :upside_down => (2802, 300, 3)
+  :zigzag      => (3774, 380, 20)
+  :pleated     => (2490, 480, 27)
+  :all_sand    => (3816, 0, 8)
+  :all_gravel  => (3287, 0, 20)
+  :empty       => (3129, 0, 0)
+}
+
+test "each ready-made design finishes with the score that classes have saved for it" {
+  set_time_limit(3m)
+  preset = each(Preset.all)
+  var trial = Trial(preset.design())
+  _ = finish(edit trial)
+  expect (trial.ticks_poured, trial.clear_ml(), trial.percent_used()) == finish_of(preset)
 }
