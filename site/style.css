@@ -154,6 +154,26 @@ aside h2 { margin: 0 0 0.35rem; font-size: 0.72rem; letter-spacing: 0.08em; text
 
 .hint { margin: 0; font-size: 0.8rem; color: var(--muted-foreground); }
 .legend { display: flex; gap: 0.9rem; margin: 0.4rem 0 0.2rem; }
+.key { margin: 0.35rem 0; padding: 0; list-style: none; }
+.key li { display: flex; gap: 0.45rem; align-items: center; margin: 0; }
+.looks { display: grid; grid: repeat(3, auto) / auto-flow auto; justify-content: start; column-gap: 0.9rem; }
+.looks li { margin: 0.1rem 0; }
+
+/* These are the looks that draw/xray.stet gives a cell, and draw/currents.stet gives sludge. */
+.look { flex: none; width: 1.25rem; height: 1.25rem; forced-color-adjust: none; }
+.look.blocked {
+  --stroke: transparent 40%, black 42% 58%, transparent 60%;
+  border: 0.2rem solid white;
+  background: linear-gradient(45deg, var(--stroke)), linear-gradient(-45deg, var(--stroke)), white;
+}
+.look.clay { background: #747474; }
+.look.open { border: 1px solid #ffffff55; background: #071624; }
+.look.pores {
+  border-radius: 0.25rem;
+  background: linear-gradient(90deg, color-mix(in srgb-linear, var(--speck) 45%, black) 40%, color-mix(in srgb-linear, var(--speck) 10%, black));
+}
+.look.sludge { border-radius: 0.25rem; background: radial-gradient(closest-side, #34191c 70%, #81593f 88%, #c9b283 98%); }
+
 .chart { display: block; width: 100%; max-width: 26rem; }
 .chart line { stroke: var(--rule); }
 .chart text { font-size: 9px; text-anchor: end; fill: var(--muted-foreground); }

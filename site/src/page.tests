@@ -118,3 +118,20 @@ test "a card says when clay has sealed its filter, which is still scored" {
   wait(400ms)
   expect tab.texts(css(".scores td")) == ["Your design 1", "0", "0"]
 }
+
+test "the key names the dark patches, or the X-ray's six looks, and fits a phone" {
+  set_time_limit(2m)
+  tab = open_page()
+  tab.resize(each(1200, 320), 800)
+  expect tab.texts(css(".looks li")) == ["Blocked by dirt"]
+  expect tab.count(css(".looks .sludge")) == 1
+  tab.click("X-ray")
+  looks = ["blocked", "clay", "open", "coarse", "medium", "fine"]
+  expect looks.flat_map(look => tab.texts(css(".looks li:has(.{look})"))) == [
+    "Blocked by dirt", "Clay", "Open water", "Coarse specks fit", "Medium specks fit",
+    "Fine specks fit",
+  ]
+  expect tab.count(css(".looks li")) == 6
+  expect not tab.overflows_horizontally(css(".looks"))
+    and not tab.overflows_horizontally(css("html"))
+}

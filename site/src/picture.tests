@@ -51,6 +51,12 @@ fn color_in(tab: BrowserTab, cell: CellId, x: F64 = 0.5, y: F64 = 0.5) -> TestCo
 }
 
 fn is_dark(color: TestColor) -> Bool { color.r < 20 and color.g < 35 and color.b < 50 }
+
+fn is_neutral(color: TestColor) -> Bool {
+  (color.b - color.r).abs() <= 8 and (color.g - color.r).abs() <= 8
+}
+
+fn is_gray(color: TestColor) -> Bool { is_neutral(color) and 90 < color.r < 140 }
 fn is_streamline(color: TestColor) -> Bool { color.b > 110 and color.g > color.r + 10 }
 
 test "no current is drawn through a cell that clay or dirt has blocked" {
@@ -63,8 +69,10 @@ test "no current is drawn through a cell that clay or dirt has blocked" {
   blocked = cells_in_view().filter(cell => bed.cells[cell].is_blocked())
   expect blocked.count(cell => bed.cells[cell].material == :clay) == 34
   expect blocked.count(cell => bed.cells[cell].material != :clay) >= 5
+
+  // Both looks are colorless, so even a faint line would tint them.
   for (x, y) in [(0.5, 0.5), (0.25, 0.25), (0.75, 0.25), (0.25, 0.75), (0.75, 0.75)] {
-    expect blocked.filter(cell => not is_dark(color_in(tab, cell, x: x, y: y))) == []
+    expect blocked.filter(cell => not is_neutral(color_in(tab, cell, x: x, y: y))) == []
   }
 
   // The lines are there, crowded together just under the middle shelf.
@@ -129,6 +137,65 @@ test "the X-ray gives each layer the color of the widest speck that fits it" {
     [15, 21, 26, 30, 34].map(row => color_in(tab, grid.cell_at(10, row))) else panic("five layers")
   expect is_amber(gravel) and is_amber(grit) and gravel.r > grit.r
   expect is_coral(sand) and charcoal.r > 3 * charcoal.b and is_violet(cloth)
+}
+
+// The cells that are white with a dark mark in the middle.
+fn crossed_out(tab: BrowserTab) -> List<CellId> {
+  cells_where(cell => {
+    rim = color_in(tab, cell, y: 0.08)
+    rim.r > 195 and is_neutral(rim) and color_in(tab, cell).r < 130
+  })
+}
+
+fn cells_where(is_chosen: fn(CellId) -> Bool) -> List<CellId> {
+  List.filled_by(grid.cell_count, cell => CellId(cell)).filter(cell => is_chosen(cell))
+}
+
+test "the X-ray crosses out the 47 cells that clog Fine to coarse, and none after a backwash" {
+  set_time_limit(20m)
+  tab = open_with(:upside_down)
+  tab.click("X-ray")
+  pour_for(tab, 46s)
+
+  // Pores change every sixth tick, which is once in each of these frames.
+  while tab.texts(css(".state"))[2] != "Clogged" {
+    tab.click("Pause")
+    wait(100ms)
+    tab.click("Pause")
+    wait(300ms)
+  }
+
+  take_picture(tab)
+  var trial = Trial(Preset.upside_down.design())
+  while not trial.status().is_finished { trial.tick() }
+  marked = crossed_out(tab)
+  expect marked.size == 47
+    and marked == cells_where(cell => trial.filter.bed.cells[cell].pore() == 0)
+
+  tab.set_gpu_drawing(false)
+  tab.click("Backwash")
+  pour_for(tab, 60s)
+  take_picture(tab)
+  expect crossed_out(tab) == []
+}
+
+test "the X-ray shows a clean Zigzag's 42 cells of clay, its open water, and nothing blocked" {
+  set_time_limit(20m)
+  tab = open_with(:zigzag)
+  tab.click("X-ray")
+  take_picture(tab)
+  design = Preset.zigzag.design()
+
+  // A faint streamline over a colored cell can make one pixel gray, but not all three.
+  gray = cells_where(cell => [0.25, 0.5, 0.75].all(x => is_gray(color_in(tab, cell, x: x))))
+
+  expect gray.size == 42 and gray == cells_where(cell => design[cell] == :clay)
+  expect crossed_out(tab) == []
+
+  // The open water ends at the bed. A streamline may cover one part of a cell.
+  upper = cells_in_view().filter(cell => cell / 24 <= 12)
+  open = upper.filter(cell => [0.2, 0.5, 0.8].any(x => is_dark(color_in(tab, cell, x: x))))
+  expect open == upper.filter(cell => cell / 24 < 12)
 }
 
 // How far down the tube the brightest part of a streamline is. Pulses are 7 cells apart, and in an

@@ -14,6 +14,17 @@ pub data Probe { velocity: Vec2 = Vec2.zero(), passing: F32 = 0, pore: F32 = 0, 
 pub Probe is vector
 
 pub fn measure(filter: Filter) -> Grid<Probe> {
+  var probes = Grid.filled(grid.columns, grid.rows, Probe {})
+  probes.cells = Buffer.of(probe_each_cell(filter))
+  probes
+}
+
+fn probe_each_cell(filter: Filter) -> List<Probe> {
+  // A cell is marked as blocked by dirt exactly when it's completely blocked and isn't clay.
+  claim result.size == grid.cell_count and every cell, contents in filter.bed.cells {
+    result[cell].plugged == if contents.pore() == 0 and contents.material != :clay { 1 } else { 0 }
+  }
+
   var found = List<Probe>(), passing = 0
   whole_flow = F32(max(filter.flow.rate, 1) * filter.flow.valve.outlet.dy)
   for cell, contents in filter.bed.cells {
@@ -27,9 +38,7 @@ pub fn measure(filter: Filter) -> Grid<Probe> {
     })
   }
 
-  var probes = Grid.filled(grid.columns, grid.rows, Probe {})
-  probes.cells = Buffer.of(found)
-  probes
+  found
 }
 
 fn is_plugged(cell: Cell) -> Bool {

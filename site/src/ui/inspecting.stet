@@ -57,10 +57,21 @@ pub view Instruments() {
       }
     </p>
     if @is_xray {
+      <ul class="hint key looks" aria-label="Key to the X-ray">
+        <li><span class="look blocked"></span>"Blocked by dirt"</li>
+        <li><span class="look clay"></span>"Clay"</li>
+        <li><span class="look open"></span>"Open water"</li>
+        for grade in Grade.all {
+          <li><span class="look pores {grade.name}"></span>"{grade.label} specks fit"</li>
+        }
+      </ul>
       <p class="hint">
-        "Each cell has the color of the widest speck that fits it, but open water and blocked "
-        "cells are dark. The lines follow the water."
+        "Colors show the widest speck that fits, and dim as it gets tight. Lines follow the water."
       </p>
+    } else {
+      <ul class="hint key looks" aria-label="Key to the picture">
+        <li><span class="look sludge"></span>"Blocked by dirt"</li>
+      </ul>
     }
   </section>
 }
