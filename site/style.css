@@ -14,9 +14,10 @@
 .medium { --speck: #ff5252; --speck-size: 7px; }
 .fine { --speck: #b583ff; --speck-size: 5px; }
 
-.stand-a { --stand: #f4f0e0; }
-.stand-b { --stand: #5ecbff; }
-.stand-c { --stand: #8ee59b; }
+/* Each line of the chart is wider than the one under it and has more gaps, so none hides another. */
+.stand-a { --stand: #f4f0e0; --line-width: 1.5; --dashes: none; }
+.stand-b { --stand: #5ecbff; --line-width: 2.5; --dashes: 6 10; }
+.stand-c { --stand: #8ee59b; --line-width: 3.8; --dashes: 0 7; }
 
 body { margin: 0; background: var(--panel); }
 
@@ -177,7 +178,17 @@ aside h2 { margin: 0 0 0.35rem; font-size: 0.72rem; letter-spacing: 0.08em; text
 .chart { display: block; width: 100%; max-width: 26rem; }
 .chart line { stroke: var(--rule); }
 .chart text { font-size: 9px; text-anchor: end; fill: var(--muted-foreground); }
-.chart polyline { fill: none; stroke: var(--stand); stroke-width: 2; stroke-linecap: round; stroke-linejoin: round; }
+.chart polyline, .lines line {
+  fill: none;
+  stroke: var(--stand);
+  stroke-width: var(--line-width);
+  stroke-dasharray: var(--dashes);
+  stroke-linecap: round;
+  stroke-linejoin: round;
+}
+.lines { display: flex; gap: 1.4rem; justify-content: center; max-width: 26rem; margin-bottom: 0; }
+.lines svg { width: 2rem; }
+.lines b { color: var(--stand); }
 .new-class { margin-top: 0.4rem; }
 .scores button { height: auto; min-height: 1.3rem; font-size: inherit; }
 

@@ -135,3 +135,20 @@ test "the key names the dark patches, or the X-ray's six looks, and fits a phone
   expect not tab.overflows_horizontally(css(".looks"))
     and not tab.overflows_horizontally(css("html"))
 }
+
+test "the chart's key names all three lines while they lie on 0 mL, on a phone too" {
+  set_time_limit(2m)
+  tab = open_page()
+  tab.resize(each(1200, 320), 800)
+  tab.click("Pause")
+  tab.click("New trial")
+  wait(300ms)
+  for (name, letter) in [("a", "A"), ("b", "B"), ("c", "C")] {
+    expect tab.attribute(css("polyline.stand-{name}"), "points") == "0.0,80.0"
+    expect tab.texts(css(".lines .stand-{name}")) == [letter]
+  }
+
+  boxes = tab.bounding_boxes(css(".lines li"))
+  expect boxes[0].x + boxes[0].width < boxes[1].x and boxes[1].x + boxes[1].width < boxes[2].x
+  expect not tab.overflows_horizontally(css(".lines"))
+}

@@ -2,6 +2,7 @@
 import fields { Fields }
 import extra/data_table { column }
 import ../rules/filter { tank_ml }
+import ../rules/lab { Stand }
 import ./session
 
 const chart_width = 215.0
@@ -29,6 +30,14 @@ pub view Chart() {
         <polyline class="stand-{reading.stand.name}" points={points_of(reading.history, @seconds)}/>
       }
     </svg>
+    <ul class="hint key lines" aria-label="Key to the chart">
+      for stand in Stand.all {
+        <li class="stand-{stand.name}">
+          <svg viewBox="-2 -4 26 8" aria-hidden="true"><line x2="22"/></svg>
+          <b>{stand.letter}</b>
+        </li>
+      }
+    </ul>
   </section>
 }
 
