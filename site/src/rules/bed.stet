@@ -60,7 +60,12 @@ pub spec fn Bed.has_kept_dirt_of(self, earlier: Bed) -> Bool {
   }
 }
 
-pub fn Bed.new(design: Design) -> Bed { Bed { cells: design.map(material => Cell { material }) } }
+pub fn Bed.new(design: Design) -> Bed {
+  // In a clean bed, only clay is blocked.
+  claim every cell, material in design { (result.cells[cell].pore() == 0) == (material == :clay) }
+
+  Bed { cells: design.map(material => Cell { material }) }
+}
 
 pub fn Bed.design(self) -> Design {
   claim every cell, material in result { material == @cells[cell].material }

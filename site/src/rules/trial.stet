@@ -33,14 +33,32 @@ pub type Trial {
   ticks_poured: Size = 0,
   status_if_stopped: Status,
 }
-  claim @status_if_stopped == why_it_stops(@filter.bed.design())
+  claim @status_if_stopped == first_reason(@filter.bed.design())
+
+spec fn first_reason(design: Design) -> Status {
+  spec clean = Bed(design).cells
+  if flow.is_sealed(clean) {
+    :sealed
+  } else if Flow.through(clean, :forward).rate * ticks_per_second * 5 < drops_per_ml {
+    :too_slow
+  } else {
+    :clogged
+  }
+}
 
 // What's to blame if the water stops in a bed of this design.
 fn why_it_stops(design: Design) -> Status {
+  claim result == first_reason(design)
+
   clean = Bed(design).cells
   if seal.is_found_in(clean) { return :sealed }
-  clean_ml_per_second = water.ml_per_second(Flow.through(clean, :forward).rate)
-  if clean_ml_per_second < stopped_ml_per_second { :too_slow } else { :clogged }
+  if is_stopped(Flow.through(clean, :forward)) { :too_slow } else { :clogged }
+}
+
+fn is_stopped(current: Flow) -> Bool {
+  claim result == (current.rate * ticks_per_second * 5 < drops_per_ml)
+
+  water.ml_per_second(current.rate) < stopped_ml_per_second
 }
 
 pub fn Trial.new(design: Design) -> Trial {
@@ -57,14 +75,28 @@ pub fn Trial.status(self) -> Status {
   spec is_trickling = @filter.flow.rate * ticks_per_second * 5 < drops_per_ml
   claim result.is_finished
     == (@filter.flow.valve != :reversed and (@filter.tank_drops == 0 or is_trickling))
+  claim (result == :backwashing) == (@filter.flow.valve == :reversed)
+  claim (result == :emptied) == (@filter.flow.valve != :reversed and @filter.tank_drops == 0)
+
+  // If the water has stopped, it gives the first reason that's true of the design as it is now.
+  claim if result.is_finished and result != :emptied {
+    result == first_reason(@filter.bed.design())
+  }
 
   if @filter.flow.valve == :reversed { return :backwashing }
   if @filter.tank_drops == 0 { return :emptied }
-  if @filter.ml_per_second() < stopped_ml_per_second { return @status_if_stopped }
+  if is_stopped(@filter.flow) { return @status_if_stopped }
   match @filter.beakers.last_verdict {
     :rinse => :rinsing
     :clear => :clear
     :cloudy => :cloudy
+  }
+}
+
+// Dirt is never blamed unless the same design, clean, would run.
+pub proof fn only_dirt_clogs(trial: Trial) {
+  claim if trial.status() returns :clogged and Trial(trial.filter.bed.design()) returns fresh {
+    fresh.filter.flow.rate * ticks_per_second * 5 >= drops_per_ml
   }
 }
 
