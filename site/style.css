@@ -97,7 +97,7 @@ canvas:focus-visible ~ .keys-hint, canvas:focus-visible ~ .chalk .cursor { displ
   color: var(--panel);
   background: var(--stand);
 }
-.state { margin-left: auto; font-size: 0.8rem; font-weight: 600; white-space: nowrap; }
+.state { margin-left: auto; font-size: 0.8rem; font-weight: 600; line-height: 1; text-align: right; }
 .is-clear { color: var(--clear); }
 .is-cloudy { color: #dcb27a; }
 .is-sealed, .is-too_slow, .is-clogged { color: #ff8577; }

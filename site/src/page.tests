@@ -117,6 +117,12 @@ test "a card says when clay has sealed its filter, which is still scored" {
   tab.click("Pause")
   wait(400ms)
   expect tab.texts(css(".scores td")) == ["Your design 1", "0", "0"]
+
+  // A card is at its narrowest in the smallest window that has the side panel.
+  for width in [992, 320] {
+    tab.resize(width, 800)
+    expect not tab.overflows_horizontally(css(".filter-card.stand-b header"))
+  }
 }
 
 test "the key names the dark patches, or the X-ray's six looks, and fits a phone" {
