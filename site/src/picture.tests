@@ -1,8 +1,8 @@
 // Compares the picture with what the rules say is there, cell by cell and speck by speck.
 import test_tabs { BrowserTab, TestColor, css, role, wait }
 import ./looking {
-  average, color_at, colors_across, is_amber, is_blue, is_coral, is_violet, open_lab, skip,
-  take_picture,
+  average, color_at, colors_across, is_amber, is_blue, is_coral, is_violet, on_canvas, open_lab,
+  skip, take_picture,
 }
 import ./rules/bed { Bed }
 import ./rules/designs { Preset }
@@ -141,10 +141,18 @@ test "the X-ray gives each layer the color of the widest speck that fits it" {
 
 // The cells that are white with a dark mark in the middle.
 fn crossed_out(tab: BrowserTab) -> List<CellId> {
-  cells_where(cell => {
-    rim = color_in(tab, cell, y: 0.08)
-    rim.r > 195 and is_neutral(rim) and color_in(tab, cell).r < 130
-  })
+  (rims, middles) = (color_in_each(tab, 0.5, 0.08), color_in_each(tab, 0.5, 0.5))
+  cells_where(cell => rims[cell].r > 195 and is_neutral(rims[cell]) and middles[cell].r < 130)
+}
+
+// The color at one place in every cell of filter C. Measuring the canvas for each would be slow.
+fn color_in_each(tab: BrowserTab, x: F64, y: F64) -> List<TestColor> {
+  ((left, top), (right, _)) = (on_canvas(tab, :c, x, y), on_canvas(tab, :c, x + 1.0, y))
+  side = right - left
+  List.filled_by(
+    grid.cell_count,
+    cell => tab.color_at(css("canvas"), left + F64(cell % 24) * side, top + F64(cell / 24) * side),
+  )
 }
 
 fn cells_where(is_chosen: fn(CellId) -> Bool) -> List<CellId> {
@@ -187,15 +195,15 @@ test "the X-ray shows a clean Zigzag's 42 cells of clay, its open water, and not
   design = Preset.zigzag.design()
 
   // A faint streamline over a colored cell can make one pixel gray, but not all three.
-  gray = cells_where(cell => [0.25, 0.5, 0.75].all(x => is_gray(color_in(tab, cell, x: x))))
+  samples = [0.2, 0.5, 0.8].map(x => color_in_each(tab, x, 0.5))
+  gray = cells_where(cell => samples.all(colors => is_gray(colors[cell])))
 
   expect gray.size == 42 and gray == cells_where(cell => design[cell] == :clay)
   expect crossed_out(tab) == []
 
   // The open water ends at the bed. A streamline may cover one part of a cell.
-  upper = cells_in_view().filter(cell => cell / 24 <= 12)
-  open = upper.filter(cell => [0.2, 0.5, 0.8].any(x => is_dark(color_in(tab, cell, x: x))))
-  expect open == upper.filter(cell => cell / 24 < 12)
+  open = cells_in_view().filter(cell => samples.any(colors => is_dark(colors[cell])))
+  expect open == cells_in_view().filter(cell => cell / 24 < 12)
 }
 
 // How far down the tube the brightest part of a streamline is. Pulses are 7 cells apart, and in an
