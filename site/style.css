@@ -54,20 +54,17 @@ main {
 .stage { grid-area: stage; position: relative; margin: 0; padding: 0; overflow: hidden; }
 .stage canvas, .chalk { position: absolute; inset: 0; width: 100%; height: 100%; }
 .stage canvas { cursor: crosshair; touch-action: none; }
-.caption, .keys-hint {
-  position: absolute;
-  inset: 0.4rem 0 auto;
-  width: fit-content;
-  margin: 0 auto;
+.notes { position: absolute; inset: 0.4rem 0 auto; display: grid; gap: 0.4rem; justify-items: center; pointer-events: none; }
+.chalk:has(.retest) ~ .notes { top: 3.4rem; }
+.notes p {
+  margin: 0;
   padding: 0.35rem 0.9rem;
   border: 1px solid #c9a35c;
   border-radius: 1rem;
   background: var(--panel);
-  pointer-events: none;
 }
-.keys-hint { top: 2.9rem; }
 .keys-hint, .chalk .cursor { display: none; }
-canvas:focus-visible ~ .keys-hint, canvas:focus-visible ~ .chalk .cursor { display: block; }
+canvas:focus-visible ~ .notes .keys-hint, canvas:focus-visible ~ .chalk .cursor { display: block; }
 .stage canvas:focus-visible { outline-offset: -3px; }
 .no-gpu { position: absolute; inset: 1rem 1rem auto; }
 .chalk { display: flex; pointer-events: none; user-select: none; }
@@ -116,6 +113,12 @@ canvas:focus-visible ~ .keys-hint, canvas:focus-visible ~ .chalk .cursor { displ
 /* A narrow card leaves out the total, which is the sum of the other columns. */
 @container (width < 17.5rem) {
   .counts tr > :nth-child(2) { display: none; }
+}
+
+/* It packs its columns too. In a wide typeface, a heading wraps sooner than be cut off. */
+@container (width < 18.5rem) {
+  .counts :is(th, td) { padding: 0 0.08rem; }
+  .counts thead th { font-size: 0.6rem; letter-spacing: -0.02em; white-space: normal; overflow-wrap: anywhere; }
 }
 
 /* The side panel */

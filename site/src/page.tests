@@ -1,5 +1,5 @@
 // Tests of the page's controls and words, which need no GPU.
-import test_tabs { css, wait }
+import test_tabs { css, open_blank_tab, wait }
 import ./using { choose, counts, materials_at, open_page, paint_at, point_at }
 import ./rules/lab { Stand }
 
@@ -157,4 +157,35 @@ test "the chart's key names all three lines while they lie on 0 mL, on a phone t
   boxes = tab.bounding_boxes(css(".lines li"))
   expect boxes[0].x + boxes[0].width < boxes[1].x and boxes[1].x + boxes[1].width < boxes[2].x
   expect not tab.overflows_horizontally(css(".lines"))
+}
+
+test "a card's Washed column is never cut off, at any width" {
+  set_time_limit(3m)
+  tab = open_page()
+  tab.click("Backwash")
+  wait(2s)
+  tab.click("Pause")
+  for width in [320, 800, 992, 1024, 1100, 1150, 1188, 1200, 1240, 1366] {
+    tab.resize(width, 768)
+    card = tab.bounding_box(css(".filter-card.stand-b"))
+    heading = tab.bounding_box(css(".stand-b .counts th", text: "Washed"))
+    expect heading.x + heading.width <= card.x + card.width
+    expect not tab.overflows_horizontally(css(".stand-b .counts"))
+  }
+}
+
+test "the magnifier's caption covers no button to test from clean" {
+  set_time_limit(2m)
+  tab = open_blank_tab()
+  if each(false, true) { tab.add_touch_screen() }
+  tab.set_frame_rate(10)
+  tab.visit("/")
+  for button in ["Backwash", "Pour", "Pause", "Magnifier"] { tab.click(button) }
+  for width in [1024, 1366, 390] {
+    tab.resize(width, 768)
+    tab.press_in(css("canvas"), "down")
+    wait(300ms)
+    (buttons, caption) = (tab.bounding_boxes(css(".retest")), tab.bounding_box(css(".caption")))
+    expect buttons.size == 3 and not buttons.any(button => button.overlaps(caption))
+  }
 }

@@ -26,9 +26,6 @@ pub view Stage() {
       on.keyup={if event.key == "Tab" { keys.show_cursor() }}
       on.blur={painting.point_at(none)}
     ></canvas>
-    <p id="keys-hint" class="keys-hint">
-      "The arrow keys move, Enter paints, and Shift with an arrow draws a line."
-    </p>
     <div class="chalk">
       for reading in session.readings {
         <div class="share">
@@ -45,7 +42,12 @@ pub view Stage() {
         </div>
       }
     </div>
-    if session.caption is some(words) { <p class="caption">{words}</p> }
+    <div class="notes">
+      if session.caption is some(words) { <p class="caption">{words}</p> }
+      <p id="keys-hint" class="keys-hint">
+        "The arrow keys move, Enter paints, and Shift with an arrow draws a line."
+      </p>
+    </div>
     if session.has_gpu == false {
       <p class="no-gpu alert">"This page needs WebGPU to show the filters."</p>
     }
