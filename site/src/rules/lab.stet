@@ -8,8 +8,7 @@ import ./flow { Valve }
 import ./grid { CellId }
 import ./history { History }
 import ./pores { Material }
-import ./scores { Score }
-import ./trial { Trial }
+import ./trial { Score, Trial }
 
 pub table Stand | letter: Str | first_design: Preset {
   a             | "A"         | :upside_down
@@ -31,20 +30,16 @@ pub type Command =
 // `stroke` is the tube that the paint is going on, once it has made a step in the history.
 pub type Lab {
   trials: List<Trial>,
-  pub readonly scores: List<Score> = [],
   pub readonly demo: Demo? = Demo {},
   pub readonly history: History = History(),
   stroke: Stand? = none,
   ticks: Size = 0,
 } where trials.size == 3
-  claim scores.has_each_design_once(@scores)
 
 pub fn first_designs() -> List<Design> { Stand.all.map(stand => stand.first_design.design()) }
 
-pub fn Lab.new(designs: List<Design> = first_designs(), earlier_scores: List<Score> = []) -> Lab {
-  var kept = List<Score>()
-  scores.merge(edit kept, earlier_scores)
-  Lab { trials: designs.map(design => Trial(design)), scores: kept }
+pub fn Lab.new(designs: List<Design> = first_designs()) -> Lab {
+  Lab { trials: designs.map(design => Trial(design)) }
 }
 
 pub fn Lab.trial(self, stand: Stand) -> read Trial { @trials[Int(stand)] }
@@ -94,7 +89,13 @@ pub fn Lab.obey(edit self, command: Command) {
     }
   }
 
-  claim @scores == old @scores
+  // No command uses up a trial's score, or lets it give a second.
+  claim every stand: Stand {
+    spec after = @trial(stand)
+    after.is_scored == (old self).trial(stand).is_scored
+      or not (after.has_started or after.is_scored)
+  }
+
   claim command is :toggle_demo or @demo is none
 
   // Any other command means that a person has taken over.
@@ -123,7 +124,8 @@ pub fn Lab.obey(edit self, command: Command) {
   }
 }
 
-pub fn Lab.tick(edit self) {
+// Returns the scores of the fair trials that have just finished.
+pub fn Lab.tick(edit self) -> ignorable List<Score> {
   // Each trial runs by itself, whichever tube it's in and whatever the others hold. The demo only
   // steps in when none is still pouring.
   claim (@demo is none) == (old @demo is none)
@@ -134,22 +136,26 @@ pub fn Lab.tick(edit self) {
   // It never replaces a design that someone has painted.
   claim every index, trial in old @trials { keeps_own_design(trial.ticked(), @trials[index]) }
 
-  // Every fair trial that has finished is scored, no other is, and no score ever changes.
+  // Every fair trial is scored as it finishes, and no other is.
   claim every trial in old @trials {
-    if scores.is_due(trial.ticked()) { scores.has_design(@scores, trial.ticked()) }
-  }
-
-  claim @scores.size >= old @scores.size and @scores[..old @scores.size] == old @scores
-  claim every index in old @scores.size..@scores.size {
-    any trial in old @trials {
-      scores.is_due(trial.ticked()) and @scores[index].is_of(trial.ticked())
+    if trial.is_due() {
+      any score in result { score.is_of(trial.ticked()) }
     }
   }
 
-  for edit trial in @trials { trial.tick() }
-  for trial in @trials { scores.record(edit @scores, trial) }
+  claim every score in result {
+    any trial in old @trials { trial.is_due() and score.is_of(trial.ticked()) }
+  }
+
+  var scores = List<Score>()
+  for edit trial in @trials {
+    if trial.tick() is some(score) { scores.push(score) }
+  }
 
   @ticks += 1
-  if @ticks % ticks_per_second != 0 { return }
-  if edit @demo is some(running) { running.advance(edit @trials) }
+  if @ticks % ticks_per_second == 0 and edit @demo is some(running) {
+    running.advance(edit @trials)
+  }
+
+  scores
 }

@@ -1,14 +1,17 @@
 import ./designs { Preset, preset_of }
 
-fn run(edit lab: Lab, seconds: Int) {
-  for _ in 0..seconds * ticks_per_second { lab.tick() }
+// Returns the scores that were given meanwhile.
+fn run(edit lab: Lab, seconds: Int) -> ignorable List<Score> {
+  var scores = List<Score>()
+  for _ in 0..seconds * ticks_per_second { scores.append(lab.tick()) }
+  scores
 }
 
 test "left alone, the lab scores its designs, backwashes them, and tries three more" {
   set_time_limit(3m)
   var lab = Lab()
-  run(edit lab, 70)
-  expect lab.scores.size == 3 and lab.trial(:b).status() == :backwashing
+  scores = run(edit lab, 70)
+  expect scores.size == 3 and lab.trial(:b).status() == :backwashing
   run(edit lab, 20)
   presets = Stand.all.filter_map(stand => preset_of(lab.filter(stand).bed.design()))
   expect presets == [:all_gravel, :zigzag, :all_sand]
@@ -80,31 +83,32 @@ fn lab_with(design: Design) -> Lab {
 
 const sealed: Design = Preset.all_sand.design().map(it => if it == :sand { :clay } else { it })
 
-fn finish(edit lab: Lab, stand: Stand) {
-  while not lab.trial(stand).status().is_finished { lab.tick() }
+fn finish(edit lab: Lab, stand: Stand) -> List<Score> {
+  var scores = List<Score>()
+  while not lab.trial(stand).status().is_finished { scores.append(lab.tick()) }
+  scores
 }
 
-fn score_of(lab: Lab, design: Design) -> (Int, Int)? {
-  score = try lab.scores.first_where(it => it.design == design)
-  (score.clear_ml, score.percent_used)
+fn figures_of(scores: [Score], design: Design) -> List<(Int, Int)> {
+  scores.filter(it => it.design == design).map(it => (it.clear_ml, it.percent_used))
 }
 
 test "a trial is scored even if it's backwashed as soon as it has finished" {
   set_time_limit(3m)
   var lab = lab_with(Preset.pleated.design())
-  finish(edit lab, :a)
+  var scores = finish(edit lab, :a)
   lab.obey(:set_valve(:reversed))
-  run(edit lab, 2)
-  expect score_of(lab, Preset.pleated.design()) == (480, 27)
+  scores.append(run(edit lab, 2))
+  expect figures_of(scores, Preset.pleated.design()) == [(480, 27)]
 }
 
 test "a score doesn't depend on how long the clogged filter is left standing" {
   set_time_limit(3m)
   var lab = lab_with(Preset.pleated.design())
-  finish(edit lab, :a)
-  run(edit lab, 15)
+  var scores = finish(edit lab, :a)
+  scores.append(run(edit lab, 15))
   expect lab.trial(:a).percent_used() == 28
-  expect score_of(lab, Preset.pleated.design()) == (480, 27)
+  expect figures_of(scores, Preset.pleated.design()) == [(480, 27)]
 }
 
 test "a sealed design that's opened after its trial began isn't fair" {
@@ -121,16 +125,16 @@ test "a design gets the same score in any tube, whenever it starts and whatever 
   set_time_limit(3m)
   (stand, beside, delay) =
     each((Stand.a, Stand.b, 1), (Stand.b, Stand.c, 34), (Stand.c, Stand.a, 59))
-  var lab = Lab()
+  var lab = Lab(), scores = List<Score>()
   for _ in 0..delay { lab.tick() }
   lab.obey(:load(stand, Preset.zigzag.design()))
   for second in 0..66 {
     lab.obey(:paint(beside, [grid.cell_at(second % 24, 20)], :water))
     lab.obey(:set_valve(:forward))
-    for _ in 0..61 { lab.tick() }
+    for _ in 0..61 { scores.append(lab.tick()) }
   }
 
-  expect score_of(lab, Preset.zigzag.design()) == (380, 20)
+  expect figures_of(scores, Preset.zigzag.design()) == [(380, 20)]
 }
 
 test "a stroke is one step, and paint that changes no layer is none" {

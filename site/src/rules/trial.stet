@@ -22,6 +22,8 @@ pub table Status | label: Str       | is_finished: Bool {
   backwashing    | "Backwashing"    | false
 }
 
+pub data Score { design: Design, clear_ml: Int, percent_used: Int }
+
 // A trial is fair until someone interferes with it. `history` has the milliliters of clear water
 // after each second of pouring. `status_if_stopped` is kept, since it's too slow to work out at
 // every tick.
@@ -29,6 +31,7 @@ pub type Trial {
   pub readonly filter: Filter,
   pub readonly is_fair: Bool = true,
   pub readonly has_started: Bool = false,
+  pub readonly is_scored: Bool = false,
   pub readonly history: List<Int> = [0],
   ticks_poured: Size = 0,
   status_if_stopped: Status,
@@ -62,7 +65,7 @@ fn is_stopped(current: Flow) -> Bool {
 }
 
 pub fn Trial.new(design: Design) -> Trial {
-  claim result.is_fair and not result.has_started
+  claim result.is_fair and not result.has_started and not result.is_scored
   claim result.filter.bed.design() == design
 
   var filter = Filter(design)
@@ -131,9 +134,25 @@ pub fn Trial.paint(edit self, cells: [CellId], material: Material) {
   @status_if_stopped = why_it_stops(@filter.bed.design())
 }
 
-pub fn Trial.tick(edit self) {
+// Whether a trial is to be scored at its next tick, since it's fair and first finishes then.
+pub spec fn Trial.is_due(self) -> Bool {
+  @is_fair and not @is_scored and @ticked().status().is_finished
+}
+
+pub spec fn Score.is_of(self, trial: Trial) -> Bool {
+  @design == trial.filter.bed.design()
+    and @clear_ml == trial.clear_ml()
+    and @percent_used == trial.percent_used()
+}
+
+// Specks go on settling after a filter clogs, so a trial only gives its score on the tick that it
+// finishes. Then that doesn't depend on when anyone looked.
+pub fn Trial.tick(edit self) -> ignorable Score? {
   claim @has_started and @is_fair == old @is_fair
   claim @filter.bed.has_layers_as_in(old @filter.bed)
+  claim (result is not none) == (@is_fair and not old @is_scored and @status().is_finished)
+  claim @is_scored == (old @is_scored or result is not none)
+  claim if result is some(score) { score.is_of(self) }
 
   is_pouring = @is_pouring()
   @has_started = true
@@ -144,6 +163,9 @@ pub fn Trial.tick(edit self) {
   }
 
   @history[@history.size - 1] = @clear_ml()
+  if @is_scored or not @is_fair or not @status().is_finished { return none }
+  @is_scored = true
+  Score { design: @filter.bed.design(), clear_ml: @clear_ml(), percent_used: @percent_used() }
 }
 
 // The trial one tick later, for claims to speak of.

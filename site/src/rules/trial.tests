@@ -1,6 +1,5 @@
 import random
 import ./designs { Preset }
-import ./scores { Score }
 
 // Returns each status that the trial goes through.
 fn finish(edit trial: Trial) -> List<Status> {
@@ -69,10 +68,23 @@ fn bed_row(row: Int) -> List<CellId> {
   List.filled_by(24, column => CellId((12 + row) * 24 + column))
 }
 
+// The clear water of the score that a trial's next tick gives, if any.
 fn scored_ml(trial: Trial) -> List<Int> {
-  var found = List<Score>()
-  scores.record(edit found, trial)
-  found.map(score => score.clear_ml)
+  var later = copy trial
+  if later.tick() is some(score) { [score.clear_ml] } else { [] }
+}
+
+// A trial that's stopped by a layer of clay after this many ticks.
+fn stopped_after(ticks: Int) -> Trial {
+  var trial = Trial(Preset.graded.design())
+  for _ in 0..ticks { trial.tick() }
+  trial.paint(bed_row(8), :clay)
+  trial
+}
+
+test "a trial is scored once, and only if it was fair and has finished" {
+  expect scored_ml(Trial(Preset.graded.design())) == [] and scored_ml(stopped_after(1)) == []
+  expect scored_ml(stopped_after(0)) == [0] and scored_ml(stopped_after(0).ticked()) == []
 }
 
 test "a row or a diagonal of clay is sealed at once, and scores nothing" {
@@ -110,7 +122,7 @@ test "clay seals a dirty bed, and a dot of water opens it again, but it isn't sc
   expect trial.status() == :sealed and trial.percent_used() > 0 and scored_ml(trial) == []
   trial.paint([bed_row(10)[12]], :water)
   expect trial.status().label == "Running clear"
-  expect finish(edit trial).last() == :clogged and scored_ml(trial) == []
+  expect finish(edit trial).last() == :clogged and not trial.is_scored and scored_ml(trial) == []
 }
 
 test "a filter that dirt has stopped is blamed on its design as it's painted now" {

@@ -3,6 +3,7 @@ import fields { Fields }
 import extra/data_table { column }
 import ../rules/filter { tank_ml }
 import ../rules/lab { Stand }
+import ./saving
 import ./session
 
 const chart_width = 215.0
@@ -54,14 +55,14 @@ fn points_of(history: [Int], seconds: Int) -> Text {
 
 expect points_of([0, 750, 1500], 2) == "0.0,80.0 107.5,40.0 215.0,0.0"
 
-data Row { name: Text, clear_ml: Int, percent_used: Int }
+data Row { name: Text, clear_ml: Int?, percent_used: Int? }
 Row is Fields
 
 pub view Scores() {
-  live rows = session.results.map(score => Row {
-    name: score.name,
-    clear_ml: score.clear_ml,
-    percent_used: score.percent_used,
+  live rows = saving.class_board.entries.map(entry => Row {
+    name: entry.name,
+    clear_ml: entry.clear_ml,
+    percent_used: entry.percent_used,
   })
 
   live columns = [
@@ -104,6 +105,6 @@ pub view Scores() {
 }
 
 fn bring_back(name: Str) {
-  score = session.results.first_where(it => it.name == name) else return
-  session.send(:load(:b, score.design))
+  entry = saving.class_board.entries.first_where(it => it.name == name) else return
+  session.send(:load(:b, entry.design))
 }

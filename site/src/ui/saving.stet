@@ -3,8 +3,9 @@
 import json { Json }
 import storage
 import ../rules/bed { Design }
+import ../rules/board { Board, Entry }
 import ../rules/lab { Lab, Stand }
-import ../rules/scores { Score }
+import ../rules/trial { Score }
 
 data Tubes { designs: List<Design> } where designs.size == 3
 Tubes is Json
@@ -15,11 +16,12 @@ live tubes = storage.slot("tubes", first_tubes())
 
 // A change to the rules that alters a design's score needs a new key here, since a design that has
 // a score is never scored again.
-live results = storage.slot("results", List<Score>())
+live results = storage.slot("results", List<Entry>())
 
-pub fn open_lab() -> Lab {
-  Lab(designs: @tubes.value.designs, earlier_scores: @results.value)
-}
+// Every tab shows the one board that's saved.
+pub live class_board = Board(@results.value)
+
+pub fn open_lab() -> Lab { Lab(designs: @tubes.value.designs) }
 
 pub fn save_designs(before: [Design], after: [Design]) {
   for index, design in after {
@@ -27,8 +29,18 @@ pub fn save_designs(before: [Design], after: [Design]) {
   }
 }
 
-pub fn save_scores(added: [Score]) {
-  if not added.is_empty() { @results.change(it => scores.merge(edit it, added)) }
+pub fn save_score(score: Score) {
+  if not @class_board.has_score(score.design) { change_board((edit it) => it.record(score)) }
+}
+
+// Changes the newest board that's saved, which may have work that this tab hasn't heard of.
+fn change_board<R: Owned, E>(change: pure fn(edit Board) -> R fails E) -> R fails E {
+  @results.change(saved => {
+    var newest = Board(saved)
+    answer = change(edit newest)
+    saved = newest.entries
+    answer
+  })
 }
 
 pub fn erase() {

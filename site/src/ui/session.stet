@@ -6,7 +6,6 @@ import widgets/dialog
 import ../draw/scene { Scene }
 import ../rules/drift { ticks_per_second }
 import ../rules/lab { Command, Lab, Stand }
-import ../rules/scores { Score }
 import ./inspecting
 import ./reading { Reading }
 import ./saving
@@ -20,7 +19,6 @@ const ms_between_readings = 150.0
 const head_start_seconds = 4
 
 pub var readings: List<Reading> = []
-pub var results: List<Score> = []
 pub var caption: Text? = none
 pub var is_demo = true
 pub var can_undo = false
@@ -93,7 +91,6 @@ task play {
     run(edit lab, ticks)
     if now >= next_reading or not given.is_empty() {
       @readings = Stand.all.map(stand => Reading.of(stand, lab.trial(stand)))
-      if @results != lab.scores { @results = lab.scores }
       @is_demo = lab.demo is not none
       (@can_undo, @can_redo) = (lab.history.can_undo(), lab.history.can_redo())
       @caption = inspecting.caption_for(lab)
@@ -123,7 +120,7 @@ fn obey(edit lab: Lab, given: [Command]) {
 }
 
 fn run(edit lab: Lab, ticks: Int) {
-  scored = lab.scores.size
-  for _ in 0..ticks { lab.tick() }
-  saving.save_scores(lab.scores[scored..])
+  for _ in 0..ticks {
+    for score in lab.tick() { saving.save_score(score) }
+  }
 }

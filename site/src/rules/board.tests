@@ -1,0 +1,43 @@
+import ./designs { Preset }
+import ./samples { all_of, three_layers, two_layers }
+
+fn lines(board: Board) -> List<Text> {
+  board.entries.map(entry => match (entry.clear_ml, entry.percent_used) {
+    (some(clear_ml), some(percent_used)) => "{entry.name}: {clear_ml} / {percent_used}"
+    else => "{entry.name}: waiting"
+  })
+}
+
+fn score(design: Design, clear_ml: Int, percent_used: Int) -> Score {
+  Score { design, clear_ml, percent_used }
+}
+
+test "a design is named as it's first scored, and keeps that score" {
+  var board = Board()
+  board.record(score(three_layers(), 560, 26))
+  board.record(score(Preset.zigzag.design(), 380, 20))
+  board.record(score(two_layers(), 300, 16))
+  board.record(score(three_layers(), 1, 1))
+  expect lines(board) == ["Your design 1: 560 / 26", "Zigzag: 380 / 20", "Your design 2: 300 / 16"]
+}
+
+test "a waiting design keeps its name when it's scored" {
+  var board = Board([Entry { name: "Otters", design: three_layers() }])
+  expect lines(board) == ["Otters: waiting"] and not board.has_score(three_layers())
+  board.record(score(three_layers(), 560, 26))
+  expect lines(board) == ["Otters: 560 / 26"] and board.has_score(three_layers())
+}
+
+test "saved results that were edited by hand get a name each, and no design comes twice" {
+  saved: List<(Text, Design)> = [
+    ("Otters", three_layers()),
+    ("Beavers", three_layers()),
+    ("OTTERS", two_layers()),
+    ("", all_of(:cloth)),
+    ("Zigzag", all_of(:charcoal)),
+    ("Mine", Preset.zigzag.design()),
+  ]
+  board = Board(saved.map(((name, design)) => Entry { name, design }))
+  expect board.entries.map(entry => entry.name)
+    == ["Otters", "OTTERS (2)", "Your design 1", "Zigzag (2)", "Zigzag"]
+}

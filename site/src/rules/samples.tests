@@ -1,0 +1,20 @@
+// Designs for the tests to use. Bed rows count from 0 at the top of the bed.
+import ./bed { Design }
+import ./grid
+import ./pores { Material }
+
+pub fn bed_of(material_at: fn(Int, Int) -> Material) -> Design {
+  var design = List.filled(grid.cell_count, Material.water)
+  for cell in 12 * 24..36 * 24 { design[cell] = material_at(cell % 24, cell / 24 - 12) }
+  design
+}
+
+pub fn all_of(material: Material) -> Design { bed_of((_, _) => material) }
+
+pub fn three_layers() -> Design {
+  bed_of((_, row) => if row < 8 { :gravel } else if row < 16 { :sand } else { :cloth })
+}
+
+pub fn two_layers() -> Design {
+  bed_of((_, row) => if row < 8 { :gravel } else { :cloth })
+}
