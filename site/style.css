@@ -148,13 +148,13 @@ aside h2 { margin: 0 0 0.35rem; font-size: 0.72rem; letter-spacing: 0.08em; text
 .material[aria-pressed="true"] { background: #38bdf826; box-shadow: inset 0 0 0 1px var(--clear); }
 .material small { font-size: 0.72rem; color: var(--muted-foreground); }
 .swatch { grid-row: span 2; width: 1.9rem; height: 1.9rem; border-radius: 0.35rem; }
-.of-gravel { background: radial-gradient(#8b9299, #4d555e 62%, #0a2436 68%) 0 0 / 15px 15px; }
-.of-grit { background: radial-gradient(#7d947d, #44594c 62%, #0a2436 68%) 0 0 / 10px 10px; }
-.of-sand { background: radial-gradient(#c9b283 45%, #5d4f33 70%) 0 0 / 5px 5px; }
-.of-charcoal { background: conic-gradient(#3b4048 20%, #14161a 0 65%, #262a30 0) 0 0 / 7px 7px; }
-.of-cloth { background: repeating-conic-gradient(#d5d7d2 0 25%, #a3a7a3 0 50%) 0 0 / 6px 6px; }
-.of-clay { background: #95593b; }
-.of-water { background: linear-gradient(#1b6790, #0a2436); }
+.of-gravel { fill: #737b84; background: radial-gradient(#8b9299, #4d555e 62%, #0a2436 68%) 0 0 / 15px 15px; }
+.of-grit { fill: #5f8263; background: radial-gradient(#7d947d, #44594c 62%, #0a2436 68%) 0 0 / 10px 10px; }
+.of-sand { fill: #c9b283; background: radial-gradient(#c9b283 45%, #5d4f33 70%) 0 0 / 5px 5px; }
+.of-charcoal { fill: #22252b; background: conic-gradient(#3b4048 20%, #14161a 0 65%, #262a30 0) 0 0 / 7px 7px; }
+.of-cloth { fill: #e3e5e0; background: repeating-conic-gradient(#d5d7d2 0 25%, #a3a7a3 0 50%) 0 0 / 6px 6px; }
+.of-clay { fill: #95593b; background: #95593b; }
+.of-water { fill: #1b6790; background: linear-gradient(#1b6790, #0a2436); }
 
 .hint { margin: 0; font-size: 0.8rem; color: var(--muted-foreground); }
 .legend { display: flex; gap: 0.9rem; margin: 0.4rem 0 0.2rem; }
@@ -194,6 +194,53 @@ aside h2 { margin: 0 0 0.35rem; font-size: 0.72rem; letter-spacing: 0.08em; text
 .lines b { color: var(--stand); }
 .new-class { margin-top: 0.4rem; }
 .scores button { height: auto; min-height: 1.3rem; font-size: inherit; }
+
+/* The board */
+
+.open-board { margin-left: auto; }
+.board { display: flex; flex-direction: column; gap: 0.6rem; width: min(100vw - 2rem, 90rem); max-width: none; height: calc(100dvh - 2rem); max-height: none; }
+.board > header { display: flex; gap: 0.5rem; align-items: center; }
+.board > header h2 { margin: 0 auto 0 0; font: italic 600 1.8rem Georgia, serif; }
+.standings { min-height: 0; }
+.standings th { padding-inline: 0.6rem; font-size: 1.1rem; }
+.standings td { padding: 0.25rem 0.6rem; font-size: clamp(1.25rem, 2.1vw, 2rem); line-height: 1.2; }
+.standings :is(.place, .clear) { font-weight: 700; }
+.standings .clear { color: var(--clear); }
+.standings .name { white-space: pre-wrap; overflow-wrap: anywhere; }
+.standings button { font-size: 1rem; vertical-align: middle; }
+.standings button + button { margin-left: 0.3rem; }
+.standings .tubes { padding-left: 1.8rem; }
+.standings th:nth-child(6) { padding-left: 1.8rem; }
+.thumbnail { display: block; width: 3.25rem; outline: 1px solid #ffffff55; shape-rendering: crispEdges; }
+.tube { width: 2.5rem; padding: 0; font-weight: 700; }
+.tube[aria-current="true"] { color: var(--panel); background: var(--stand); }
+
+/* A narrow board folds each result onto three lines, and gives its figures their units. */
+@media (width < 62rem) {
+  .board { width: 100vw; height: 100dvh; margin: 0; padding: 0.6rem; border-radius: 0; }
+  .board > header h2 { font-size: 1.3rem; }
+  .standings :is(table, tbody, tr) { display: block; min-width: 0 !important; }
+  .standings :is(thead, colgroup) { display: none; }
+  .standings tr:has(.place) {
+    display: grid;
+    grid-template: "place layers name name" "place layers clear full" "tubes tubes tubes tubes" / 2rem auto auto 1fr;
+    align-items: center;
+    height: auto;
+    padding: 0.5rem 0;
+    border-bottom: 1px solid var(--rule);
+  }
+  .standings td { display: block; width: auto !important; max-width: none !important; height: auto; padding: 0.1rem 0.3rem; border: none; text-align: left; }
+  .standings .place { grid-area: place; padding: 0; text-align: center; }
+  .standings .layers { grid-area: layers; }
+  .standings .name { grid-area: name; }
+  .standings .clear { grid-area: clear; }
+  .standings .full { grid-area: full; }
+  .standings .tubes { grid-area: tubes; padding: 0.4rem 0.3rem 0.2rem; }
+  .standings td::before, .standings td::after { font-size: 0.85rem; font-weight: 400; color: var(--muted-foreground); }
+  .standings .tubes::before { content: "Put in "; }
+  .standings tr:not(:has(.testing)) .clear::after { content: " mL clear"; }
+  .standings tr:not(:has(.testing)) .full::after { content: "% full"; }
+}
 
 /* A narrow window stacks the parts, and scrolls. */
 @media (width < 62rem) {

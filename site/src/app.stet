@@ -8,6 +8,7 @@ import ./ui/controls { Controls }
 import ./ui/inspecting { Instruments }
 import ./ui/keys
 import ./ui/palette { Palette }
+import ./ui/ranking { BoardButton }
 import ./ui/results { Chart, Scores }
 import ./ui/saving
 import ./ui/session
@@ -24,6 +25,7 @@ view Page() {
         <h1>"The Filter That Clogs"</h1>
         <p>"Paint layers that use their whole depth before the surface seals."</p>
       </hgroup>
+      <BoardButton/>
       <Controls/>
     </header>
     <tabs.Tabs

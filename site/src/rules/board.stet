@@ -62,8 +62,8 @@ pub fn Board.record(edit self, score: Score) {
     return
   }
 
-  if not @entries[index].is_waiting() { return }
-  @entries[index] = Entry { ..@entries[index], clear_ml, percent_used }
+  edit entry = @entries[index]
+  if entry.is_waiting() { (entry.clear_ml, entry.percent_used) = (clear_ml, percent_used) }
 }
 
 // The name for a design that isn't here yet.

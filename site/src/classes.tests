@@ -1,0 +1,39 @@
+// Helpers for the tests of the board.
+import test_tabs { BrowserTab, css, open_blank_tab, wait }
+import ./rules/bed { Design }
+
+// A result as the page has saved it since before it had a board.
+pub fn saved_score(name: Str, design: Design, clear_ml: Int, percent_used: Int) -> Text {
+  cells = design.map(material => "\"{material.name}\"").join(",")
+  "\{\"name\":\"{name}\",\"design\":[{cells}],\"clear_ml\":{clear_ml},\"percent_used\":{percent_used}}"
+}
+
+// Opens a class that has these results, and pauses it before its tubes have added any.
+pub fn open_class(saved: [Text], browser: Str = "tab") -> BrowserTab {
+  tab = open_blank_tab(browser)
+  if not saved.is_empty() { tab.store(:local, "results", "[{saved.join(",")}]") }
+  tab.resize(1366, 768)
+  tab.set_frame_rate(10)
+  tab.visit("/")
+  wait(300ms)
+  tab.click("Pause")
+  wait(300ms)
+  tab
+}
+
+pub fn open_board(tab: BrowserTab) { tab.click(css(".open-board")) }
+
+pub fn close_board(tab: BrowserTab) {
+  tab.click("Close the results")
+  wait(300ms)
+}
+
+// The open board's rows, as in "2. Otters 560 / 26".
+pub fn standings(tab: BrowserTab) -> List<Text> {
+  column = ["place", "name", "clear", "full"].map(name => tab.texts(css(".standings td.{name}")))
+  List.filled_by(column[1].size, row => {
+    (place, full) = (column[0][row], column[3][row])
+    "{place}{if place == "" { "" } else { ". " }}{column[1][row]} {column[2][row]}"
+      + if full == "" { "" } else { " / {full}" }
+  })
+}
