@@ -84,7 +84,11 @@ canvas:focus-visible ~ .notes .keys-hint, canvas:focus-visible ~ .chalk .cursor 
 .filter-card { flex: 1; min-width: 0; padding: 0.5rem 0.6rem; container-type: inline-size; }
 .filter-card + .filter-card { border-left: 1px solid var(--rule); }
 .filter-card header { display: flex; gap: 0.45rem; align-items: center; margin-bottom: 0.3rem; }
-.filter-card header > button { width: auto; min-width: 0; }
+.filter-card header > button { flex: 0 1 auto; width: auto; min-width: 0; }
+.design-name { overflow: hidden; white-space: pre; text-overflow: ellipsis; }
+
+/* A long name takes two small lines, since a taller card would move the tubes under the brush. */
+.design-name.long { max-height: 2em; font-size: 0.7rem; line-height: 1; text-align: left; white-space: pre-wrap; overflow-wrap: anywhere; }
 .letter {
   flex: none;
   width: 1.5rem;
@@ -94,7 +98,7 @@ canvas:focus-visible ~ .notes .keys-hint, canvas:focus-visible ~ .chalk .cursor 
   color: var(--panel);
   background: var(--stand);
 }
-.state { margin-left: auto; font-size: 0.8rem; font-weight: 600; line-height: 1; text-align: right; }
+.state { flex-shrink: 100000; margin-left: auto; font-size: 0.8rem; font-weight: 600; line-height: 1; text-align: right; }
 .is-clear { color: var(--clear); }
 .is-cloudy { color: #dcb27a; }
 .is-sealed, .is-too_slow, .is-clogged { color: #ff8577; }
@@ -193,7 +197,7 @@ aside h2 { margin: 0 0 0.35rem; font-size: 0.72rem; letter-spacing: 0.08em; text
 .lines svg { width: 2rem; }
 .lines b { color: var(--stand); }
 .new-class { margin-top: 0.4rem; }
-.scores button { height: auto; min-height: 1.3rem; font-size: inherit; }
+.scores button { height: auto; min-height: 1.3rem; font-size: inherit; white-space: pre; }
 
 /* The board */
 
@@ -215,7 +219,7 @@ aside h2 { margin: 0 0 0.35rem; font-size: 0.72rem; letter-spacing: 0.08em; text
 .tube { width: 2.5rem; padding: 0; font-weight: 700; }
 .tube[aria-current="true"] { color: var(--panel); background: var(--stand); }
 
-/* A narrow board folds each result onto three lines, and gives its figures their units. */
+/* A narrow board folds each result onto several lines, and gives its figures their units. */
 @media (width < 62rem) {
   .board { width: 100vw; height: 100dvh; margin: 0; padding: 0.6rem; border-radius: 0; }
   .board > header h2 { font-size: 1.3rem; }
@@ -223,7 +227,7 @@ aside h2 { margin: 0 0 0.35rem; font-size: 0.72rem; letter-spacing: 0.08em; text
   .standings :is(thead, colgroup) { display: none; }
   .standings tr:has(.place) {
     display: grid;
-    grid-template: "place layers name name" "place layers clear full" "tubes tubes tubes tubes" / 2rem auto auto 1fr;
+    grid-template: "place layers name name" "place layers clear full" "tubes tubes tubes tubes" "more more more more" / 2rem auto auto 1fr;
     align-items: center;
     height: auto;
     padding: 0.5rem 0;
@@ -236,6 +240,7 @@ aside h2 { margin: 0 0 0.35rem; font-size: 0.72rem; letter-spacing: 0.08em; text
   .standings .clear { grid-area: clear; }
   .standings .full { grid-area: full; }
   .standings .tubes { grid-area: tubes; padding: 0.4rem 0.3rem 0.2rem; }
+  .standings .more { grid-area: more; }
   .standings td::before, .standings td::after { font-size: 0.85rem; font-weight: 400; color: var(--muted-foreground); }
   .standings .tubes::before { content: "Put in "; }
   .standings tr:not(:has(.testing)) .clear::after { content: " mL clear"; }

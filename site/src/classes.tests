@@ -37,3 +37,14 @@ pub fn standings(tab: BrowserTab) -> List<Text> {
       + if full == "" { "" } else { " / {full}" }
   })
 }
+
+pub fn reload(tab: BrowserTab) {
+  tab.reload()
+  wait(300ms)
+}
+
+pub fn rename(tab: BrowserTab, name: Str, typed: Str) {
+  tab.click("Rename {name}")
+  tab.type("Name", typed)
+  tab.press("enter")
+}

@@ -67,7 +67,7 @@ test "the keyboard can put a result in any tube, as a pick that Undo takes back"
   first = design_names(tab)
   tab.press_in(css(".open-board"), "enter")
   button = "Put Your design 1 in tube {stand.letter}"
-  for _ in 0..10 {
+  for _ in 0..12 {
     if not tab.is_focused(button) { tab.press("tab") }
   }
 
@@ -78,6 +78,7 @@ test "the keyboard can put a result in any tube, as a pick that Undo takes back"
   expect tab.is_focused(css(".open-board"))
   expect materials_at(tab, [(stand, 0, 19), (stand, 0, 20), (stand, 23, 28)])
     == ["Gravel", "Sand", "Cloth"]
+  expect design_names(tab)[Int(stand)] == "Your design 1"
   tab.click("Undo")
   wait(300ms)
   expect design_names(tab) == first and tab.is_disabled("Undo")

@@ -1,14 +1,10 @@
 // Tests that a class's work outlasts the page.
 import test_tabs { BrowserTab, css, wait }
+import ./classes { reload }
 import ./rules/lab { Stand }
 import ./using { choose, design_names, let_demo_move_on, materials_at, open_page, paint_at }
 
 with test_tabs
-
-fn reload(tab: BrowserTab) {
-  tab.reload()
-  wait(300ms)
-}
 
 fn scored(tab: BrowserTab) -> List<Text> { tab.texts(css(".scores td:nth-child(1) button")) }
 

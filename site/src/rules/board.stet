@@ -2,7 +2,7 @@
 import json { Json }
 import ./bed { Design }
 import ./designs { preset_of }
-import ./names { Name }
+import ./names { Name, Refusal }
 import ./trial { Score }
 
 // One result. It has no figures while it's waiting for a trial.
@@ -54,6 +54,12 @@ pub fn Board.has_score(self, design: Design) -> Bool {
   @find(design) is some(index) and not @entries[index].is_waiting()
 }
 
+// A ready-made design has its name before it has a result.
+pub fn Board.name_of(self, design: Design) -> Text? {
+  if @find(design) is some(index) { return @entries[index].name }
+  (try preset_of(design)).label
+}
+
 // A design keeps its first score, and any name that it had while it was waiting.
 pub fn Board.record(edit self, score: Score) {
   Score { design, clear_ml, percent_used } = score
@@ -63,12 +69,29 @@ pub fn Board.record(edit self, score: Score) {
   }
 
   edit entry = @entries[index]
-  if entry.is_waiting() { (entry.clear_ml, entry.percent_used) = (clear_ml, percent_used) }
+  if entry.is_waiting() {
+    (entry.clear_ml, entry.percent_used) = (clear_ml, percent_used)
+  }
 }
 
-// The name for a design that isn't here yet.
+// The name that someone has typed for a result, unless it's refused.
+pub fn Board.accept_name(self, design: Design, typed: Str) -> Name {
+  if @find(design) is none or preset_of(design) is not none { fail Refusal.not_renamable }
+  names.accept(typed, @names_besides(design))
+}
+
+// Another tab may have taken the name since it was accepted, or started a new class.
+pub fn Board.rename(edit self, design: Design, name: Name) {
+  index = @find(design) else return
+  @entries[index].name = @name_for(design, name)
+}
+
 fn Board.name_for(self, design: Design, wanted: Name?) -> Name {
   if preset_of(design) is some(preset) { return preset.label }
-  taken = @entries.map(entry => entry.name)
+  taken = @names_besides(design)
   if wanted is some(name) { names.settle(name, taken) } else { names.for_new_design(taken) }
+}
+
+fn Board.names_besides(self, design: Design) -> List<Text> {
+  @entries.filter(entry => entry.design != design).map(entry => entry.name)
 }

@@ -41,3 +41,21 @@ test "saved results that were edited by hand get a name each, and no design come
   expect board.entries.map(entry => entry.name)
     == ["Otters", "OTTERS (2)", "Your design 1", "Zigzag (2)", "Zigzag"]
 }
+
+test "a result may take its own name in another case, but no other's" {
+  var board = Board([Entry { name: "Otters", design: three_layers() }])
+  board.record(score(two_layers(), 300, 16))
+  board.record(score(Preset.zigzag.design(), 380, 20))
+  expect board.accept_name(three_layers(), " OTTERS") == "OTTERS"
+  expect board.accept_name(two_layers(), "OTTERS") fails Refusal.taken
+  expect board.accept_name(Preset.zigzag.design(), "Herons") fails Refusal.not_renamable
+  expect board.accept_name(all_of(:cloth), "Herons") fails Refusal.not_renamable
+}
+
+test "a name that was taken meanwhile is settled, and an erased result stays erased" {
+  var board = Board([Entry { name: "Otters", design: three_layers() }])
+  board.record(score(two_layers(), 300, 16))
+  board.rename(two_layers(), "otters")
+  board.rename(all_of(:cloth), "Moles")
+  expect lines(board) == ["Otters: waiting", "otters (2): 300 / 16"]
+}

@@ -11,6 +11,7 @@ pub table Refusal | reason: Str {
   too_long        | "A name can have 24 characters at most."
   ready_made      | "A ready-made design has that name."
   taken           | "Another result has that name."
+  not_renamable   | "Only a painted design that's on the board can be renamed."
 }
 
 pub fn are_same(one: Str, other: Str) -> Bool { one.equals_no_case_ascii(other) }

@@ -3,10 +3,12 @@ import extra/data_table { column }
 import widgets/menus
 import ../rules/designs { Preset, preset_of }
 import ./reading { Count, Reading }
+import ./saving
 import ./session
 
 pub view Card(reading: Reading) {
   live preset = preset_of(reading.design)
+  live name = saving.class_board.name_of(reading.design) else "Your design"
 
   <section
     class="filter-card stand-{reading.stand.name}"
@@ -15,7 +17,7 @@ pub view Card(reading: Reading) {
     <header>
       <b class="letter">{reading.stand.letter}</b>
       <menus.Select aria-label="Design of filter {reading.stand.letter}" class="small">
-        view label() { {@preset?.label else "Your design"} }
+        view label() { <span class="design-name" class.long={@name.char_count() > 14}>{@name}</span> }
         for choice in Preset.all {
           <menus.Option
             selected={@preset == choice}

@@ -4,8 +4,9 @@ import icons { Icon }
 import extra/data_table { column }
 import widgets/dialog
 import ../rules/board { Entry }
-import ../rules/lab { Stand }
+import ../rules/designs { preset_of }
 import ../rules/places
+import ./renaming { RenameDialog }
 import ./saving
 import ./session
 import ./thumbnail { Thumbnail }
@@ -19,21 +20,19 @@ pub view BoardButton() {
   if @is_open { <BoardDialog on.close={@is_open = false}/> }
 }
 
-// `position` is the result's among the standings.
-data Row { position: Int, place: Int?, name: Text, clear_ml: Int?, percent_used: Int? }
+// `index` is the result's in the board, by which its row keeps the focus as it's renamed or moves.
+data Row { index: Int, place: Int?, name: Text, clear_ml: Int?, percent_used: Int? }
 Row is Fields
 
 view BoardDialog(on.close) {
-  live standings = places.rank(saving.class_board.entries)
-  live rows = List.filled_by(@standings.size, position => {
-    entry = @standings[position].entry
-    Row {
-      position,
-      place: @standings[position].place,
-      name: entry.name,
-      clear_ml: entry.clear_ml,
-      percent_used: entry.percent_used,
-    }
+  var renaming: Entry? = none
+
+  live rows = places.rank(saving.class_board.entries).map(standing => Row {
+    index: saving.class_board.find(standing.entry.design) else panic("it came from the board"),
+    place: standing.place,
+    name: standing.entry.name,
+    clear_ml: standing.entry.clear_ml,
+    percent_used: standing.entry.percent_used,
   })
 
   live columns = [
@@ -43,8 +42,9 @@ view BoardDialog(on.close) {
     column("clear_ml", "Clear mL", sortable: false, width: 130, cell_class: "clear"),
     column("percent_used", "% full", sortable: false, width: 90, cell_class: "full"),
     column("tubes", "Put in tube", width: 170, cell_class: "tubes", has_data: false),
+    column("more", "Name and code", width: 220, cell_class: "more", has_data: false),
   ]
-  live table = data_table.table(@rows, row => row.name, @columns, is_paged: false)
+  live table = data_table.table(@rows, row => "{row.index}", @columns, is_paged: false)
 
   <dialog.Dialog class="board" aria-labelledby="board-title" on.close={on.close()}>
     <header>
@@ -61,14 +61,18 @@ view BoardDialog(on.close) {
       class="standings"
     >
       view cell(row, field) {
-        entry = @standings.get(row.position)?.entry else return
+        entry = saving.class_board.entries.get(row.index) else return
         match field {
           "layers" => <Thumbnail design={entry.design} name={entry.name}/>
           "tubes" => <Tubes entry={entry}/>
+          "more" => if preset_of(entry.design) is none {
+            <button aria-label="Rename {entry.name}" on.click={@renaming = entry}>"Rename"</button>
+          }
           else => "{@table.cell_text(row, field)}"
         }
       }
     </data_table.Table>
+    if @renaming is some(entry) { <RenameDialog entry={entry} on.close={@renaming = none}/> }
   </dialog.Dialog>
 }
 

@@ -5,6 +5,7 @@ import storage
 import ../rules/bed { Design }
 import ../rules/board { Board, Entry }
 import ../rules/lab { Lab, Stand }
+import ../rules/names { Name }
 import ../rules/trial { Score }
 
 data Tubes { designs: List<Design> } where designs.size == 3
@@ -32,6 +33,8 @@ pub fn save_designs(before: [Design], after: [Design]) {
 pub fn save_score(score: Score) {
   if not @class_board.has_score(score.design) { change_board((edit it) => it.record(score)) }
 }
+
+pub fn save_name(design: Design, name: Name) { change_board((edit it) => it.rename(design, name)) }
 
 // Changes the newest board that's saved, which may have work that this tab hasn't heard of.
 fn change_board<R: Owned, E>(change: pure fn(edit Board) -> R fails E) -> R fails E {
