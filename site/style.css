@@ -216,6 +216,8 @@ aside h2 { margin: 0 0 0.35rem; font-size: 0.72rem; letter-spacing: 0.08em; text
 .standings .tubes { padding-left: 1.8rem; }
 .standings th:nth-child(6) { padding-left: 1.8rem; }
 .thumbnail { display: block; width: 3.25rem; outline: 1px solid #ffffff55; shape-rendering: crispEdges; }
+.as-typed { white-space: pre-wrap; overflow-wrap: anywhere; }
+.code { width: 100%; font-family: ui-monospace, monospace; word-break: break-all; }
 .tube { width: 2.5rem; padding: 0; font-weight: 700; }
 .tube[aria-current="true"] { color: var(--panel); background: var(--stand); }
 

@@ -1,6 +1,7 @@
 // Helpers for the tests of the board.
 import test_tabs { BrowserTab, css, open_blank_tab, wait }
 import ./rules/bed { Design }
+import ./rules/codes
 
 // A result as the page has saved it since before it had a board.
 pub fn saved_score(name: Str, design: Design, clear_ml: Int, percent_used: Int) -> Text {
@@ -48,3 +49,5 @@ pub fn rename(tab: BrowserTab, name: Str, typed: Str) {
   tab.type("Name", typed)
   tab.press("enter")
 }
+
+pub fn code_of(name: Str, design: Design) -> Text { codes.write(codes.NamedDesign { name, design }) }

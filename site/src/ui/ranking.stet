@@ -6,6 +6,7 @@ import widgets/dialog
 import ../rules/board { Entry }
 import ../rules/designs { preset_of }
 import ../rules/places
+import ./copying { CodeDialog }
 import ./renaming { RenameDialog }
 import ./saving
 import ./session
@@ -42,7 +43,7 @@ view BoardDialog(on.close) {
     column("clear_ml", "Clear mL", sortable: false, width: 130, cell_class: "clear"),
     column("percent_used", "% full", sortable: false, width: 90, cell_class: "full"),
     column("tubes", "Put in tube", width: 170, cell_class: "tubes", has_data: false),
-    column("more", "Name and code", width: 220, cell_class: "more", has_data: false),
+    column("more", "Code and name", width: 240, cell_class: "more", has_data: false),
   ]
   live table = data_table.table(@rows, row => "{row.index}", @columns, is_paged: false)
 
@@ -65,14 +66,20 @@ view BoardDialog(on.close) {
         match field {
           "layers" => <Thumbnail design={entry.design} name={entry.name}/>
           "tubes" => <Tubes entry={entry}/>
-          "more" => if preset_of(entry.design) is none {
-            <button aria-label="Rename {entry.name}" on.click={@renaming = entry}>"Rename"</button>
+          "more" => {
+            <button aria-label="Copy code of {entry.name}" on.click={copying.copy_code(entry)}>
+              "Copy code"
+            </button>
+            if preset_of(entry.design) is none {
+              <button aria-label="Rename {entry.name}" on.click={@renaming = entry}>"Rename"</button>
+            }
           }
           else => "{@table.cell_text(row, field)}"
         }
       }
     </data_table.Table>
     if @renaming is some(entry) { <RenameDialog entry={entry} on.close={@renaming = none}/> }
+    <CodeDialog/>
   </dialog.Dialog>
 }
 
