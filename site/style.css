@@ -218,6 +218,12 @@ aside h2 { margin: 0 0 0.35rem; font-size: 0.72rem; letter-spacing: 0.08em; text
 .thumbnail { display: block; width: 3.25rem; outline: 1px solid #ffffff55; shape-rendering: crispEdges; }
 .as-typed { white-space: pre-wrap; overflow-wrap: anywhere; }
 .code { width: 100%; font-family: ui-monospace, monospace; word-break: break-all; }
+.adding .code { height: 11rem; white-space: pre; field-sizing: fixed; }
+.reports { display: flex; gap: 0.5rem; align-items: start; max-height: 25dvh; padding: 0.5rem 0.8rem; overflow-y: auto; border: 1px solid var(--rule); border-radius: 0.5rem; }
+.reports ul { flex: 1; min-width: 0; margin: 0; padding: 0; list-style: none; font-size: 1.05rem; }
+.reports li { margin: 0; }
+.unreadable { color: #ff8577; }
+.testing { font-size: 1.25rem; font-weight: 400; color: var(--muted-foreground); }
 .tube { width: 2.5rem; padding: 0; font-weight: 700; }
 .tube[aria-current="true"] { color: var(--panel); background: var(--stand); }
 

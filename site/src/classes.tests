@@ -1,7 +1,6 @@
 // Helpers for the tests of the board.
 import test_tabs { BrowserTab, css, open_blank_tab, wait }
 import ./rules/bed { Design }
-import ./rules/codes
 
 // A result as the page has saved it since before it had a board.
 pub fn saved_score(name: Str, design: Design, clear_ml: Int, percent_used: Int) -> Text {
@@ -50,4 +49,10 @@ pub fn rename(tab: BrowserTab, name: Str, typed: Str) {
   tab.press("enter")
 }
 
-pub fn code_of(name: Str, design: Design) -> Text { codes.write(codes.NamedDesign { name, design }) }
+// Hands in these lines, and returns the report.
+pub fn add_designs(tab: BrowserTab, lines: [Text]) -> ignorable List<Text> {
+  tab.click("Add designs…")
+  tab.paste("Codes, one on each line", lines.join("\n"))
+  tab.click("Add")
+  tab.texts(css(".reports li"))
+}

@@ -74,6 +74,15 @@ pub fn Board.record(edit self, score: Score) {
   }
 }
 
+// Adds a design to wait for its trial, and returns the name that it gets.
+pub fn Board.add(edit self, design: Design, wanted: Name) -> Name {
+  require @find(design) is none
+
+  name = @name_for(design, wanted)
+  @entries.push(Entry { name, design })
+  name
+}
+
 // The name that someone has typed for a result, unless it's refused.
 pub fn Board.accept_name(self, design: Design, typed: Str) -> Name {
   if @find(design) is none or preset_of(design) is not none { fail Refusal.not_renamable }

@@ -1,5 +1,6 @@
 // Designs for the tests to use. Bed rows count from 0 at the top of the bed.
 import ./bed { Design }
+import ./codes { NamedDesign }
 import ./grid
 import ./pores { Material }
 
@@ -18,3 +19,5 @@ pub fn three_layers() -> Design {
 pub fn two_layers() -> Design {
   bed_of((_, row) => if row < 8 { :gravel } else { :cloth })
 }
+
+pub fn code_of(name: Str, design: Design) -> Text { codes.write(NamedDesign { name, design }) }

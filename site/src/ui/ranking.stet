@@ -5,7 +5,9 @@ import extra/data_table { column }
 import widgets/dialog
 import ../rules/board { Entry }
 import ../rules/designs { preset_of }
+import ../rules/inbox { Report }
 import ../rules/places
+import ./adding { AddDialog, Reports }
 import ./copying { CodeDialog }
 import ./renaming { RenameDialog }
 import ./saving
@@ -27,6 +29,8 @@ Row is Fields
 
 view BoardDialog(on.close) {
   var renaming: Entry? = none
+  var is_adding = false
+  var reports: List<Report> = []
 
   live rows = places.rank(saving.class_board.entries).map(standing => Row {
     index: saving.class_board.find(standing.entry.design) else panic("it came from the board"),
@@ -50,10 +54,14 @@ view BoardDialog(on.close) {
   <dialog.Dialog class="board" aria-labelledby="board-title" on.close={on.close()}>
     <header>
       <h2 id="board-title">"Class results"</h2>
+      <button class="primary" on.click={@is_adding = true}>"Add designs…"</button>
       <button class="ghost icon" aria-label="Close the results" on.click={on.close()}>
         <Icon name={icons.x}/>
       </button>
     </header>
+    <div role="status">
+      if not @reports.is_empty() { <Reports reports={@reports} on.close={@reports = []}/> }
+    </div>
     <data_table.Table
       table={@table}
       label="The board"
@@ -65,6 +73,7 @@ view BoardDialog(on.close) {
         entry = saving.class_board.entries.get(row.index) else return
         match field {
           "layers" => <Thumbnail design={entry.design} name={entry.name}/>
+          "clear_ml" if entry.is_waiting() => <span class="testing">"Testing…"</span>
           "tubes" => <Tubes entry={entry}/>
           "more" => {
             <button aria-label="Copy code of {entry.name}" on.click={copying.copy_code(entry)}>
@@ -80,6 +89,12 @@ view BoardDialog(on.close) {
     </data_table.Table>
     if @renaming is some(entry) { <RenameDialog entry={entry} on.close={@renaming = none}/> }
     <CodeDialog/>
+    if @is_adding {
+      <AddDialog
+        on.close={@is_adding = false}
+        on.report={(@reports, @is_adding) = (value, false)}
+      />
+    }
   </dialog.Dialog>
 }
 

@@ -94,6 +94,8 @@ pub view Scores() {
             >
               {row.name}
             </button>
+          } else if field == "clear_ml" and row.clear_ml is none {
+            "Testing…"
           } else {
             "{@table.cell_text(row, field)}"
           }

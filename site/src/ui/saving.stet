@@ -4,6 +4,7 @@ import json { Json }
 import storage
 import ../rules/bed { Design }
 import ../rules/board { Board, Entry }
+import ../rules/inbox { Report }
 import ../rules/lab { Lab, Stand }
 import ../rules/names { Name }
 import ../rules/trial { Score }
@@ -35,6 +36,10 @@ pub fn save_score(score: Score) {
 }
 
 pub fn save_name(design: Design, name: Name) { change_board((edit it) => it.rename(design, name)) }
+
+pub fn hand_in(pasted: Str) -> List<Report> {
+  change_board((edit it) => inbox.hand_in(edit it, pasted))
+}
 
 // Changes the newest board that's saved, which may have work that this tab hasn't heard of.
 fn change_board<R: Owned, E>(change: pure fn(edit Board) -> R fails E) -> R fails E {
