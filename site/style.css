@@ -203,7 +203,8 @@ aside h2 { margin: 0 0 0.35rem; font-size: 0.72rem; letter-spacing: 0.08em; text
 
 .open-board { margin-left: auto; }
 .board { display: flex; flex-direction: column; gap: 0.6rem; width: min(100vw - 2rem, 90rem); max-width: none; height: calc(100dvh - 2rem); max-height: none; }
-.board > header { display: flex; gap: 0.5rem; align-items: center; }
+.board > header p { margin: 0; }
+.board > header { display: flex; flex-wrap: wrap; gap: 0.5rem; align-items: center; }
 .board > header h2 { margin: 0 auto 0 0; font: italic 600 1.8rem Georgia, serif; }
 .standings { min-height: 0; }
 .standings th { padding-inline: 0.6rem; font-size: 1.1rem; }

@@ -1,8 +1,11 @@
 // Tests of taking a design to another computer.
-import test_tabs { css, role, wait }
-import ./classes { add_designs, open_board, open_class, rename, saved_score, standings }
+import test_tabs { BrowserTab, css, wait }
+import ./classes {
+  add_designs, close_board, open_board, open_class, reload, rename, saved_score, standings,
+}
 import ./rules/designs { Preset }
-import ./rules/samples { all_of, code_of, three_layers }
+import ./rules/samples { all_of, code_of, sand_maze, sealed_sand, three_layers, two_layers }
+import ./using { design_names }
 
 with test_tabs
 
@@ -42,6 +45,8 @@ test "six pasted lines are reported by their numbers, and add two results" {
     ]
 
   expect standings(tab) == ["Otters Testing…", "otters (2) Testing…"]
+  wait(1s)
+  expect standings(tab) == ["1. Otters 560 / 26", "2. otters (2) 340 / 4"]
 }
 
 test "41 codes are refused together, and 40 are each reported" {
@@ -61,4 +66,99 @@ test "41 codes are refused together, and 40 are each reported" {
   report = add_designs(tab, List.filled(40, otters))
   expect report[0] == "Line 1: Added as Otters" and standings(tab).size == 1
   expect report[1..] == List.filled_by(39, k => "Line {k + 2}: Already here as Otters")
+}
+
+// All that testing has to leave alone.
+fn bench(tab: BrowserTab) -> List<Text> {
+  tab.texts(css(".filter-card, .chalk text"))
+    + ["a", "b", "c"].filter_map(stand => tab.attribute(css("polyline.stand-{stand}"), "points"))
+    + ["Run by itself", "Pause"].filter_map(button => tab.attribute(button, "aria-pressed"))
+    + ["Undo", "Redo"].map(button => "{tab.is_disabled(button)}")
+}
+
+test "a code from another browser is tested while paused, and then goes in a tube" {
+  set_time_limit(3m)
+  group = open_class([saved_score("Otters", three_layers(), 9000, 99)], browser: "group")
+  open_board(group)
+  group.click("Copy code of Otters")
+  code = group.value("Code")
+  group.close()
+
+  tab = open_class([])
+  before = bench(tab)
+  open_board(tab)
+  expect add_designs(tab, [code]) == ["Line 1: Added as Otters"]
+  expect standings(tab) == ["Otters Testing…"] and tab.texts(css(".to-test")) == ["1 to test"]
+  expect tab.texts(css(".scores td")) == ["Otters", "Testing…", ""]
+  wait(1s)
+  expect standings(tab) == ["1. Otters 560 / 26"] and tab.count(css(".to-test")) == 0
+  close_board(tab)
+  expect bench(tab) == before and tab.attribute("Run by itself", "aria-pressed") == "true"
+
+  open_board(tab)
+  tab.click("Put Otters in tube C")
+  close_board(tab)
+  expect design_names(tab) == ["Fine to coarse", "Coarse to fine", "Otters"]
+  cells = three_layers().map(material => "\"{material.name}\"").join(",")
+  expect tab.stored(:local, "tubes")?.ends_with("[{cells}]]}") == true
+  tab.click("Undo")
+  wait(300ms)
+  expect design_names(tab)[2] == "Pleated cloth"
+}
+
+test "added designs wait at the bottom, and take their places once they're tested" {
+  set_time_limit(3m)
+  tab = open_class([
+    saved_score("Coarse to fine", Preset.graded.design(), 840, 37),
+    saved_score("Pleated cloth", Preset.pleated.design(), 480, 27),
+    saved_score("Fine to coarse", Preset.upside_down.design(), 300, 3),
+  ])
+  open_board(tab)
+  add_designs(tab, [
+    code_of("Otters", three_layers()),
+    code_of("Herons", two_layers()),
+    code_of("Moles", all_of(:cloth)),
+  ])
+  expect standings(tab)[3..] == ["Otters Testing…", "Herons Testing…", "Moles Testing…"]
+
+  // A teacher may go to another tab for more codes.
+  tab.hide()
+  wait(1s)
+  expect tab.stored(:local, "results")?.count("clear_ml") == 6
+  tab.show()
+  expect standings(tab) == [
+    "1. Coarse to fine 840 / 37", "2. Otters 560 / 26", "3. Pleated cloth 480 / 27",
+    "4. Fine to coarse 300 / 3", "4. Herons 300 / 16", "6. Moles 280 / 3",
+  ]
+}
+
+fn add_maze_and_seal() -> BrowserTab {
+  tab = open_class([])
+  open_board(tab)
+  add_designs(tab, [code_of("Maze", sand_maze()), code_of("Seal", sealed_sand())])
+  expect standings(tab) == ["Maze Testing…", "Seal Testing…"]
+  tab
+}
+
+test "testing starts again after a reload" {
+  set_time_limit(5m)
+  tab = add_maze_and_seal()
+  reload(tab)
+  open_board(tab)
+  expect standings(tab) == ["1. Maze 0 / 2", "1. Seal 0 / 0"]
+}
+
+test "a new class erases the designs that are being tested, for good" {
+  set_time_limit(5m)
+  tab = add_maze_and_seal()
+  tab.click("Close the results")
+  tab.click("New class…")
+  expect tab.texts(css(".scores td:nth-child(2)")) == ["Testing…", "Testing…"]
+  tab.click("Erase")
+  for _ in 0..2 {
+    wait(1s)
+    open_board(tab)
+    expect standings(tab) == []
+    reload(tab)
+  }
 }

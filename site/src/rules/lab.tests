@@ -1,4 +1,6 @@
+import random
 import ./designs { Preset, preset_of }
+import ./samples { bed_of }
 
 // Returns the scores that were given meanwhile.
 fn run(edit lab: Lab, seconds: Int) -> ignorable List<Score> {
@@ -155,4 +157,15 @@ test "a stroke is one step, and paint that changes no layer is none" {
     lab.obey(command)
     expect lab.designs() == designs
   }
+}
+
+test "a design that's painted in a tube gets the same score there as out of sight" {
+  set_time_limit(3m)
+  seed = each(0..3)
+  var rng = random.new(u64(seed)), lab = lab_with(Preset.graded.design())
+  bands = List.filled_by(24, band => Material.all[min(band / 4 + rng.below(2), 4)])
+  design =
+    bed_of((_, row) => if rng.below(8) == 0 { Material.all[rng.below(7)] } else { bands[row] })
+  for cell in 12 * 24..36 * 24 { lab.obey(:paint(:a, [cell], design[cell])) }
+  expect finish(edit lab, :a).filter(it => it.design == design) == [trial.score_of(design)]
 }

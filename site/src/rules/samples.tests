@@ -21,3 +21,11 @@ pub fn two_layers() -> Design {
 }
 
 pub fn code_of(name: Str, design: Design) -> Text { codes.write(NamedDesign { name, design }) }
+
+pub fn sand_maze() -> Design {
+  bed_of((column, row) => {
+    if (row % 4 == 1 and column != 0) or (row % 4 == 3 and column != 23) { :clay } else { :sand }
+  })
+}
+
+pub fn sealed_sand() -> Design { bed_of((_, row) => if row == 10 { :clay } else { :sand }) }

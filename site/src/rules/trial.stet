@@ -168,6 +168,15 @@ pub fn Trial.tick(edit self) -> ignorable Score? {
   Score { design: @filter.bed.design(), clear_ml: @clear_ml(), percent_used: @percent_used() }
 }
 
+// The score of a whole fair trial that nobody watches. It ends, since a trial either drains its
+// tank by 0.2 mL a second or has finished.
+pub fn score_of(design: Design) -> Score {
+  var trial = Trial(design)
+  loop {
+    if trial.tick() is some(score) { return score }
+  }
+}
+
 // The trial one tick later, for claims to speak of.
 pub fn Trial.ticked(self) -> Trial {
   var later = copy self

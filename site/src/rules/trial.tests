@@ -212,4 +212,6 @@ test "each ready-made design finishes with the score that classes have saved for
   var trial = Trial(preset.design())
   _ = finish(edit trial)
   expect (trial.ticks_poured, trial.clear_ml(), trial.percent_used()) == finish_of(preset)
+  (_, clear_ml, percent_used) = finish_of(preset)
+  expect score_of(preset.design()) == Score { design: preset.design(), clear_ml, percent_used }
 }

@@ -12,6 +12,7 @@ import ./copying { CodeDialog }
 import ./renaming { RenameDialog }
 import ./saving
 import ./session
+import ./testing
 import ./thumbnail { Thumbnail }
 
 pub view BoardButton() {
@@ -54,6 +55,7 @@ view BoardDialog(on.close) {
   <dialog.Dialog class="board" aria-labelledby="board-title" on.close={on.close()}>
     <header>
       <h2 id="board-title">"Class results"</h2>
+      if testing.count_waiting > 0 { <p class="muted to-test">"{testing.count_waiting} to test"</p> }
       <button class="primary" on.click={@is_adding = true}>"Add designs…"</button>
       <button class="ghost icon" aria-label="Close the results" on.click={on.close()}>
         <Icon name={icons.x}/>

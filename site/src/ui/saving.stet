@@ -35,6 +35,11 @@ pub fn save_score(score: Score) {
   if not @class_board.has_score(score.design) { change_board((edit it) => it.record(score)) }
 }
 
+// A new class in another tab may have erased the design, and its score mustn't bring it back.
+pub fn save_score_if_waiting(score: Score) {
+  change_board((edit it) => if it.find(score.design) is not none { it.record(score) })
+}
+
 pub fn save_name(design: Design, name: Name) { change_board((edit it) => it.rename(design, name)) }
 
 pub fn hand_in(pasted: Str) -> List<Report> {
