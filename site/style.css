@@ -203,6 +203,8 @@ aside h2 { margin: 0 0 0.35rem; font-size: 0.72rem; letter-spacing: 0.08em; text
 
 .open-board { margin-left: auto; }
 .board { display: flex; flex-direction: column; gap: 0.6rem; width: min(100vw - 2rem, 90rem); max-width: none; height: calc(100dvh - 2rem); max-height: none; }
+.board > * { margin-block: 0; }
+.board > dialog { margin: auto; }
 .board > header p { margin: 0; }
 .board > header { display: flex; flex-wrap: wrap; gap: 0.5rem; align-items: center; }
 .board > header h2 { margin: 0 auto 0 0; font: italic 600 1.8rem Georgia, serif; }
@@ -220,9 +222,9 @@ aside h2 { margin: 0 0 0.35rem; font-size: 0.72rem; letter-spacing: 0.08em; text
 .as-typed { white-space: pre-wrap; overflow-wrap: anywhere; }
 .code { width: 100%; font-family: ui-monospace, monospace; word-break: break-all; }
 .adding .code { height: 11rem; white-space: pre; field-sizing: fixed; }
-.reports { display: flex; gap: 0.5rem; align-items: start; max-height: 25dvh; padding: 0.5rem 0.8rem; overflow-y: auto; border: 1px solid var(--rule); border-radius: 0.5rem; }
-.reports ul { flex: 1; min-width: 0; margin: 0; padding: 0; list-style: none; font-size: 1.05rem; }
-.reports li { margin: 0; }
+.reports { display: flex; gap: 0.5rem; align-items: start; max-height: 35dvh; padding: 0.5rem 0.8rem; overflow-y: auto; border: 1px solid var(--rule); border-radius: 0.5rem; }
+.reports ul { flex: 1; columns: 16rem; min-width: 0; margin: 0; padding: 0; list-style: none; font-size: 1.05rem; }
+.reports li { margin: 0; break-inside: avoid; }
 .unreadable { color: #ff8577; }
 .testing { font-size: 1.25rem; font-weight: 400; color: var(--muted-foreground); }
 .tube { width: 2.5rem; padding: 0; font-weight: 700; }
@@ -242,7 +244,7 @@ aside h2 { margin: 0 0 0.35rem; font-size: 0.72rem; letter-spacing: 0.08em; text
     padding: 0.5rem 0;
     border-bottom: 1px solid var(--rule);
   }
-  .standings td { display: block; width: auto !important; max-width: none !important; height: auto; padding: 0.1rem 0.3rem; border: none; text-align: left; }
+  .standings td { display: block; width: auto !important; max-width: none !important; height: auto; padding: 0.1rem 0.3rem; border: none; text-align: left; background: none; box-shadow: none; }
   .standings .place { grid-area: place; padding: 0; text-align: center; }
   .standings .layers { grid-area: layers; }
   .standings .name { grid-area: name; }

@@ -8,7 +8,7 @@ import ./ui/controls { Controls }
 import ./ui/inspecting { Instruments }
 import ./ui/keys
 import ./ui/palette { Palette }
-import ./ui/ranking { BoardButton }
+import ./ui/ranking { BoardButton, BoardIfOpen }
 import ./ui/results { Chart, Scores }
 import ./ui/saving
 import ./ui/session
@@ -48,6 +48,7 @@ view Page() {
       <Chart/>
       <Scores/>
     </aside>
+    <BoardIfOpen/>
     <tooltips.Tooltips/>
     <dialog.ConfirmDialog/>
   </main>

@@ -15,6 +15,7 @@ test "each result's code is copied and shown, and has its name as it is now" {
     saved_score("Your design 1", three_layers(), 560, 26),
     saved_score("Zigzag", Preset.zigzag.design(), 380, 20),
   ])
+  tab.resize(each(1366, 390), 768)
   open_board(tab)
   rename(tab, "Your design 1", "Otters")
   for (name, design) in [("Otters", three_layers()), ("Zigzag", Preset.zigzag.design())] {

@@ -1,10 +1,10 @@
 // Tests of naming a result.
-import test_tabs { BrowserTab, css, role, wait }
+import test_tabs { BrowserTab, css, wait }
 import ./classes { close_board, open_board, open_class, reload, rename, saved_score, standings }
 import ./rules/designs { Preset }
 import ./rules/samples { all_of, three_layers }
 import ./looking { on_canvas }
-import ./using { choose, design_names }
+import ./using { design_names }
 
 with test_tabs
 
@@ -70,6 +70,7 @@ fn open_otters() -> BrowserTab {
 test "a name that's refused gets a reason, and changes nothing" {
   set_time_limit(3m)
   tab = open_otters()
+  tab.resize(each(1366, 390), 768)
   before = standings(tab)
   for (typed, reason) in [
     ("OTTERS", "Another result has that name."),
@@ -91,6 +92,12 @@ test "a name can change its case, and shows just as it's typed" {
   tab = open_otters()
   tab.click("Put Otters in tube C")
   wait(300ms)
+
+  // The old name is selected, so that typing replaces it.
+  tab.click("Rename Otters")
+  tab.press("x")
+  expect tab.value("Name") == "x"
+  tab.click("Cancel")
   var name = "Otters"
   for typed in ["OTTERS", "<b>Équipe 水</b>", "WWWWWWWWWWWWWWWWWWWWWWWW"] {
     rename(tab, name, typed)

@@ -1,4 +1,5 @@
 // Copies a result's code, and shows it too, since a browser may refuse to copy.
+import browser
 import widgets/dialog
 import ../rules/board { Entry }
 import ../rules/codes { NamedDesign }
@@ -20,7 +21,7 @@ pub view CodeDialog() {
   it = @shown else return
   <dialog.Dialog class="stack" aria-labelledby="code-title" on.close={@shown = none}>
     <h2 id="code-title" class="as-typed">"Code for {it.name}"</h2>
-    <textarea class="code" aria-label="Code" readonly autofocus value={it.code}></textarea>
+    <textarea class="code" aria-label="Code" readonly autofocus value={it.code} on.mount={element.select()}></textarea>
     <p role="status">
       match @is_copied {
         some(true) => "Copied. Paste it into “Add designs…” on another computer."

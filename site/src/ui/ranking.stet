@@ -15,12 +15,15 @@ import ./session
 import ./testing
 import ./thumbnail { Thumbnail }
 
-pub view BoardButton() {
-  var is_open = false
+var is_open = false
 
+pub view BoardButton() {
   <button class="open-board" on.click={@is_open = true}>
     <Icon name={icons.trophy}/>"Class results"
   </button>
+}
+
+pub view BoardIfOpen() {
   if @is_open { <BoardDialog on.close={@is_open = false}/> }
 }
 

@@ -1,4 +1,5 @@
 // Asks for a result's new name.
+import browser
 import widgets/dialog
 import ../rules/board { Entry }
 import ../rules/names { Refusal }
@@ -24,10 +25,10 @@ pub view RenameDialog(entry: Entry, on.close) {
       <label>
         "Name"
         <input
-          autofocus
           autocomplete="off"
           aria-invalid={@refusal is not none}
           value={edit @typed}
+          on.mount={element.select()}
           on.input={@refusal = none}
         />
       </label>
