@@ -1,5 +1,6 @@
 // The class's results, with one for each design that has had a fair trial or is waiting for one.
 import json { Json }
+import unicode
 import ./bed { Design }
 import ./designs { preset_of }
 import ./names { Name, Refusal }
@@ -14,10 +15,19 @@ pub Entry is Json
 pub fn Entry.is_waiting(self) -> Bool { @clear_ml is none }
 
 pub type Board { pub readonly entries: List<Entry> = [] }
-  claim are_in_order(@entries)
+  claim are_sound(@entries)
+  // No result is lost, and no score ever changes.
+  claim every method { keeps_scores(old @entries, @entries) }
+
+spec fn keeps_scores(before: [Entry], after: [Entry]) -> Bool {
+  after.size >= before.size and every index, entry in before {
+    after[index].design == entry.design
+      and (entry.is_waiting() or after[index] == Entry { ..entry, name: after[index].name })
+  }
+}
 
 // No two results share a name or a design, and a ready-made design's name is its alone.
-spec fn are_in_order(entries: [Entry]) -> Bool {
+spec fn are_sound(entries: [Entry]) -> Bool {
   (every entry in entries { is_well_named(entry) }) and every later in 0..entries.size {
     every earlier in 0..later {
       entries[earlier].design != entries[later].design
@@ -35,10 +45,12 @@ spec fn is_well_named(entry: Entry) -> Bool {
 
 // What's saved may have been edited by hand, so it's settled like anything else that's added.
 pub fn Board.new(saved: [Entry] = []) -> Board {
-  claim if are_in_order(saved) { result.entries == saved }
+  claim if are_sound(saved) { result.entries == saved }
 
   var board = Board {}
-  for entry in saved {
+  for index, entry in saved {
+    invariant if are_sound(saved) { board.entries == saved[..index] }
+
     if board.find(entry.design) is not none { continue }
     board.entries.push(Entry { ..entry, name: board.name_for(entry.design, Name.of(entry.name)) })
   }
@@ -62,6 +74,21 @@ pub fn Board.name_of(self, design: Design) -> Text? {
 
 // A design keeps its first score, and any name that it had while it was waiting.
 pub fn Board.record(edit self, score: Score) {
+  spec scored = Entry {
+    name: "",
+    design: score.design,
+    clear_ml: score.clear_ml,
+    percent_used: score.percent_used,
+  }
+
+  claim match (old self).find(score.design) {
+    some(index) if (old @entries)[index].is_waiting() => @entries
+      == (old @entries).with_item_at(index, Entry { ..scored, name: (old @entries)[index].name })
+    some(_) => @entries == old @entries
+    none =>
+      @entries == old @entries + [Entry { ..scored, name: (old self).name_for(score.design, none) }]
+  }
+
   Score { design, clear_ml, percent_used } = score
   index = @find(design) else {
     @entries.push(Entry { name: @name_for(design, none), design, clear_ml, percent_used })
@@ -77,6 +104,8 @@ pub fn Board.record(edit self, score: Score) {
 // Adds a design to wait for its trial, and returns the name that it gets.
 pub fn Board.add(edit self, design: Design, wanted: Name) -> Name {
   require @find(design) is none
+  claim @entries == old @entries + [Entry { name: result, design }]
+  claim result == (old self).name_for(design, wanted)
 
   name = @name_for(design, wanted)
   @entries.push(Entry { name, design })
@@ -85,18 +114,61 @@ pub fn Board.add(edit self, design: Design, wanted: Name) -> Name {
 
 // The name that someone has typed for a result, unless it's refused.
 pub fn Board.accept_name(self, design: Design, typed: Str) -> Name {
+  spec trimmed = unicode.trim(typed)
+  claim succeeds
+    == (@find(design) is not none
+      and preset_of(design) is none
+      and 1 <= trimmed.char_count() <= 24
+      and @is_free_for(design, trimmed))
+  claim if succeeds { result == trimmed }
+
   if @find(design) is none or preset_of(design) is not none { fail Refusal.not_renamable }
   names.accept(typed, @names_besides(design))
 }
 
 // Another tab may have taken the name since it was accepted, or started a new class.
 pub fn Board.rename(edit self, design: Design, name: Name) {
+  // Only that design's name changes, and to the one that's given if it's free.
+  claim @entries.size == old @entries.size
+  claim every index, before in old @entries {
+    spec after = @entries[index]
+    if before.design != design {
+      after == before
+    } else {
+      after == Entry { ..before, name: (old self).name_for(design, name) }
+    }
+  }
+
   index = @find(design) else return
   @entries[index].name = @name_for(design, name)
 }
 
+// Whether no ready-made design has this name, and no result but this design's.
+spec fn Board.is_free_for(self, design: Design, name: Str) -> Bool {
+  not names.is_ready_made(name) and every entry in @entries {
+    entry.design == design or not names.are_same(entry.name, name)
+  }
+}
+
 fn Board.name_for(self, design: Design, wanted: Name?) -> Name {
-  if preset_of(design) is some(preset) { return preset.label }
+  claim match preset_of(design) {
+    some(preset) => result == preset.label
+    none => not names.is_ready_made(result)
+  }
+
+  claim every entry in @entries {
+    entry.design == design or not names.are_same(entry.name, result)
+  }
+
+  claim if preset_of(design) is none and wanted is some(name) and @is_free_for(design, name) {
+    result == name
+  }
+
+  if preset_of(design) is some(preset) {
+    proof names.labels_are_reserved(preset)
+    return preset.label
+  }
+
   taken = @names_besides(design)
   if wanted is some(name) { names.settle(name, taken) } else { names.for_new_design(taken) }
 }

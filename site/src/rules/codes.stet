@@ -29,12 +29,10 @@ pub fn fits_the_bed(design: Design) -> Bool {
 
 pub fn write(named: NamedDesign) -> Text {
   require fits_the_bed(named.design)
+  claim result.size <= 600
+  claim every byte in result.bytes { byte is 'A'..='Z' | 'a'..='z' | '0'..='9' | '-' }
 
-  layers = List.filled_by(pair_count, pair => {
-    cell = first_bed_cell + 2 * pair
-    symbols[Int(named.design[cell]) * 7 + Int(named.design[cell + 1])]
-  })
-
+  layers = write_layers(named.design)
   body = "{start}{layers.utf8() else panic("symbols are ASCII")}-{codec.hex(named.name)}-"
   body + check_of(body)
 }
@@ -54,14 +52,86 @@ pub fn read(code: Str) -> NamedDesign? {
   NamedDesign { name, design: try read_layers(bytes[start.size..name_at - 1]) }
 }
 
-fn read_layers(layers: [u8]) -> Design? {
-  var design = List.filled(first_bed_cell, Material.water)
-  for symbol in layers {
-    both = try symbols.bytes.find(symbol)
-    design.extend([Material.all[both / 7], Material.all[both % 7]])
+fn write_layers(design: Design) -> List<u8> {
+  claim result.size == pair_count
+  claim every pair in 0..pair_count {
+    materials_of(result[pair])
+      == some((design[first_bed_cell + 2 * pair], design[first_bed_cell + 2 * pair + 1]))
   }
 
-  Design.of(design)
+  claim every byte in result { byte is 'A'..='Z' | 'a'..='z' | '0'..='9' }
+
+  List.filled_by(
+    pair_count,
+    pair => symbol_for(design[first_bed_cell + 2 * pair], design[first_bed_cell + 2 * pair + 1]),
+  )
+}
+
+fn read_layers(layers: [u8]) -> Design? {
+  require layers.size == pair_count
+  claim (result is not none) == every symbol in layers { materials_of(symbol) is not none }
+  claim if result is some(design) {
+    fits_the_bed(design) and every pair in 0..pair_count {
+      materials_of(layers[pair])
+        == some((design[first_bed_cell + 2 * pair], design[first_bed_cell + 2 * pair + 1]))
+    }
+  }
+
+  var design = List.filled(grid.cell_count, Material.water)
+  for pair, symbol in layers {
+    invariant design.size == grid.cell_count
+    invariant every cell in 0..first_bed_cell { design[cell] == :water }
+    invariant every done in 0..pair {
+      materials_of(layers[done])
+        == some((design[first_bed_cell + 2 * done], design[first_bed_cell + 2 * done + 1]))
+    }
+
+    (left, right) = try materials_of(symbol)
+    design[first_bed_cell + 2 * pair] = left
+    design[first_bed_cell + 2 * pair + 1] = right
+  }
+
+  design
+}
+
+fn symbol_for(left: Material, right: Material) -> u8 {
+  claim materials_of(result) == some((left, right))
+  claim result is 'A'..='Z' | 'a'..='z' | '0'..='9'
+
+  symbols[Int(left) * 7 + Int(right)]
+}
+
+fn materials_of(symbol: u8) -> (Material, Material)? {
+  both = try symbols.bytes.find(symbol)
+  (Material.all[both / 7], Material.all[both % 7])
 }
 
 fn check_of(body: [u8]) -> Text { codec.hex(crc.crc32(0, body).be_bytes()) }
+
+pub proof fn a_code_brings_its_design(named: NamedDesign) {
+  require fits_the_bed(named.design) and unicode.trim(named.name) == named.name
+  claim read(write(named)) == named
+
+  spec code = write(named).bytes
+  spec check_at = code.size - check_size
+  spec layers = write_layers(named.design)
+  prove code[start.size..name_at - 1] == layers
+  prove code[name_at..check_at - 1] == codec.hex(named.name).bytes
+  prove code[check_at..] == check_of(code[..check_at]).bytes
+  prove read_layers(layers) is some(design)
+    and every cell in 0..grid.cell_count { design[cell] == named.design[cell] }
+}
+
+pub proof fn a_code_that_is_cut_short_is_refused(code: Str, part: Str) {
+  require read(code) is not none and part.size < code.size and code.starts_with(part)
+  claim read(part) is none
+}
+
+pub proof fn a_code_with_a_wrong_character_is_refused(code: Str, other: Str, at: Int, wrong: u8) {
+  require read(code) is not none and 0 <= at < code.size and wrong != code.bytes[at]
+  require other.bytes == code.bytes.with_item_at(at, wrong)
+  claim read(other) is none
+
+  spec check_at = code.size - check_size
+  if at < check_at { crc.crc32_shows_change(0, code.bytes[..check_at], at, wrong) }
+}

@@ -22,7 +22,13 @@ pub fn Preset.design(self) -> Design {
 
 // Returns none for a design that someone has painted.
 pub fn preset_of(design: Design) -> Preset? {
-  Preset.all.first_where(preset => preset.design() == design)
+  claim if result is some(preset) { preset.design() == design }
+
+  for preset in Preset.all {
+    if preset.design() == design { return preset }
+  }
+
+  none
 }
 
 // `depth` counts rows from the top of the bed.

@@ -1,6 +1,7 @@
 // Takes in the codes that a class has handed in, and reports on each.
 import unicode
-import ./board { Board }
+import ./bed { Design }
+import ./board { Board, Entry }
 import ./codes
 
 pub const most_codes = 40
@@ -17,6 +18,24 @@ pub table describe(outcome: Outcome) -> Text {
 
 // `pasted` has a code on each line that isn't blank.
 pub fn hand_in(edit board: Board, pasted: Str) -> List<Report> {
+  spec given = pasted.lines().filter(line => not unicode.trim(line).is_empty())
+  claim fails == (given.size > 40)
+  claim if fails { identical(board, old board) } else { result.size == given.size }
+
+  // It changes no result that was there, and adds only designs that were pasted, with no score.
+  claim (old board.entries).is_prefix_of(board.entries)
+  claim every index in old board.entries.size..board.entries.size {
+    board.entries[index].is_waiting()
+      and any line in pasted.lines() { design_in(line) == board.entries[index].design }
+  }
+
+  // Every design that can be read ends up on the board.
+  claim if succeeds {
+    every line in pasted.lines() {
+      if design_in(line) is some(design) { board.find(design) is not none }
+    }
+  }
+
   lines = pasted.lines()
   count = lines.count(line => not unicode.trim(line).is_empty())
   if count > most_codes { fail TooMany { count } }
@@ -31,7 +50,18 @@ pub fn hand_in(edit board: Board, pasted: Str) -> List<Report> {
   reports
 }
 
+spec fn design_in(line: Str) -> Design? { codes.read(unicode.trim(line))?.design }
+
 fn take_in(edit board: Board, code: Str) -> Outcome {
+  claim match result {
+    :unreadable => codes.read(code) is none and identical(board, old board)
+    :already_here(name) => identical(board, old board) and any entry in board.entries {
+      entry.name == name and codes.read(code)?.design == entry.design
+    }
+    :added(name) => codes.read(code) is some(named)
+      and board.entries == old board.entries + [Entry { name, design: named.design }]
+  }
+
   named = codes.read(code) else return :unreadable
   if board.find(named.design) is some(index) { return :already_here(board.entries[index].name) }
   :added(board.add(named.design, named.name))

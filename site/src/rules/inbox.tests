@@ -1,5 +1,7 @@
-import ./board { Entry }
+import random
 import ./designs { Preset }
+import ./names
+import ./pores { Material }
 import ./samples { all_of, code_of, three_layers, two_layers }
 
 fn paste(edit board: Board, lines: [Text]) -> List<Text> {
@@ -70,4 +72,30 @@ test "a design that's scored keeps its name and its score when it's handed in ag
   saved = [Entry { name: "Beavers", design: three_layers(), clear_ml: 560, percent_used: 26 }]
   var board = Board(saved)
   expect paste(edit board, [otters()]) == ["1: Already here as Beavers"] and board.entries == saved
+}
+
+test "whatever names are handed in and typed, each result's code brings it back" (
+  seed: u64,
+  typed: Text,
+) {
+  var rng = random.new(seed), board = Board()
+  wanted = ["Otters", "OTTERS (2)", "zigzag", "ABCDEFGHIJKLMNOPQRS UVWX", typed.first_chars(24)]
+  for _ in 0..12 {
+    design = if rng.below(4) == 0 {
+      Preset.all[rng.below(7)].design()
+    } else {
+      all_of(Material.all[rng.below(7)])
+    }
+
+    name = names.accept(wanted[rng.below(wanted.size)], []) catch _ { names.Name("Zigzag") }
+    if rng.below(3) == 0 {
+      board.rename(design, name)
+    } else {
+      _ = paste(edit board, [code_of(name, design)])
+    }
+  }
+
+  var elsewhere = Board()
+  _ = paste(edit elsewhere, board.entries.map(entry => code_of(entry.name, entry.design)))
+  expect elsewhere == board
 }

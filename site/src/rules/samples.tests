@@ -28,4 +28,6 @@ pub fn sand_maze() -> Design {
   })
 }
 
-pub fn sealed_sand() -> Design { bed_of((_, row) => if row == 10 { :clay } else { :sand }) }
+pub fn sealed_sand() -> Design {
+  bed_of((_, row) => if row == 10 { :clay } else { :sand })
+}

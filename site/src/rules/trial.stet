@@ -171,8 +171,12 @@ pub fn Trial.tick(edit self) -> ignorable Score? {
 // The score of a whole fair trial that nobody watches. It ends, since a trial either drains its
 // tank by 0.2 mL a second or has finished.
 pub fn score_of(design: Design) -> Score {
+  claim result.design == design
+
   var trial = Trial(design)
   loop {
+    invariant trial.filter.bed.design() == design
+
     if trial.tick() is some(score) { return score }
   }
 }

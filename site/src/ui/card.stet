@@ -17,7 +17,9 @@ pub view Card(reading: Reading) {
     <header>
       <b class="letter">{reading.stand.letter}</b>
       <menus.Select aria-label="Design of filter {reading.stand.letter}" class="small">
-        view label() { <span class="design-name" class.long={@name.char_count() > 14}>{@name}</span> }
+        view label() {
+          <span class="design-name" class.long={@name.char_count() > 14}>{@name}</span>
+        }
         for choice in Preset.all {
           <menus.Option
             selected={@preset == choice}

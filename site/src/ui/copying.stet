@@ -19,9 +19,17 @@ pub action copy_code(entry: Entry) {
 
 pub view CodeDialog() {
   it = @shown else return
+
   <dialog.Dialog class="stack" aria-labelledby="code-title" on.close={@shown = none}>
     <h2 id="code-title" class="as-typed">"Code for {it.name}"</h2>
-    <textarea class="code" aria-label="Code" readonly autofocus value={it.code} on.mount={element.select()}></textarea>
+    <textarea
+      class="code"
+      aria-label="Code"
+      readonly
+      autofocus
+      value={it.code}
+      on.mount={element.select()}
+    ></textarea>
     <p role="status">
       match @is_copied {
         some(true) => "Copied. Paste it into “Add designs…” on another computer."

@@ -58,7 +58,9 @@ view BoardDialog(on.close) {
   <dialog.Dialog class="board" aria-labelledby="board-title" on.close={on.close()}>
     <header>
       <h2 id="board-title">"Class results"</h2>
-      if testing.count_waiting > 0 { <p class="muted to-test">"{testing.count_waiting} to test"</p> }
+      if testing.count_waiting > 0 {
+        <p class="muted to-test">"{testing.count_waiting} to test"</p>
+      }
       <button class="primary" on.click={@is_adding = true}>"Add designs…"</button>
       <button class="ghost icon" aria-label="Close the results" on.click={on.close()}>
         <Icon name={icons.x}/>
@@ -85,20 +87,21 @@ view BoardDialog(on.close) {
               "Copy code"
             </button>
             if preset_of(entry.design) is none {
-              <button aria-label="Rename {entry.name}" on.click={@renaming = entry}>"Rename"</button>
+              <button aria-label="Rename {entry.name}" on.click={@renaming = entry}>
+                "Rename"
+              </button>
             }
           }
           else => "{@table.cell_text(row, field)}"
         }
       }
     </data_table.Table>
-    if @renaming is some(entry) { <RenameDialog entry={entry} on.close={@renaming = none}/> }
+    if @renaming is some(entry) {
+      <RenameDialog entry={entry} on.close={@renaming = none}/>
+    }
     <CodeDialog/>
     if @is_adding {
-      <AddDialog
-        on.close={@is_adding = false}
-        on.report={(@reports, @is_adding) = (value, false)}
-      />
+      <AddDialog on.close={@is_adding = false} on.report={(@reports, @is_adding) = (value, false)}/>
     }
   </dialog.Dialog>
 }
