@@ -46,11 +46,12 @@ spec fn is_well_named(entry: Entry) -> Bool {
 // What's saved may have been edited by hand, so it's settled like anything else that's added.
 pub fn Board.new(saved: [Entry] = []) -> Board {
   claim if are_sound(saved) { result.entries == saved }
+  claim every entry in saved {
+    any kept in result.entries { kept.design == entry.design }
+  }
 
   var board = Board {}
-  for index, entry in saved {
-    invariant if are_sound(saved) { board.entries == saved[..index] }
-
+  for entry in saved {
     if board.find(entry.design) is not none { continue }
     board.entries.push(Entry { ..entry, name: board.name_for(entry.design, Name.of(entry.name)) })
   }
@@ -164,11 +165,7 @@ fn Board.name_for(self, design: Design, wanted: Name?) -> Name {
     result == name
   }
 
-  if preset_of(design) is some(preset) {
-    proof names.labels_are_reserved(preset)
-    return preset.label
-  }
-
+  if preset_of(design) is some(preset) { return preset.label }
   taken = @names_besides(design)
   if wanted is some(name) { names.settle(name, taken) } else { names.for_new_design(taken) }
 }

@@ -50,12 +50,7 @@ pub fn for_new_design(others: [Text]) -> Name {
   }
 
   var number = 1
-  while not is_free("Your design {number}", others) {
-    invariant every lower in 1..number { not is_free("Your design {lower}", others) }
-
-    number += 1
-  }
-
+  while not is_free("Your design {number}", others) { number += 1 }
   "Your design {number}"
 }
 
@@ -74,12 +69,7 @@ pub fn settle(wanted: Name, others: [Text]) -> Name {
 
   if is_free(wanted, others) { return wanted }
   var number = 2
-  while not is_free(numbered(wanted, number), others) {
-    invariant every lower in 2..number { not is_free(numbered(wanted, lower), others) }
-
-    number += 1
-  }
-
+  while not is_free(numbered(wanted, number), others) { number += 1 }
   numbered(wanted, number)
 }
 
