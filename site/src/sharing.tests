@@ -53,6 +53,14 @@ test "if two tabs rename one design at once, the later name wins" {
   expect standings_after_reload(one) == ["1. Beavers 560 / 26", "2. Your design 2 340 / 4"]
 }
 
+test "a name that another tab is seen to have given is refused" {
+  set_time_limit(3m)
+  (one, other) = open_old_class_twice()
+  rename(one, "Your design 1", "Otters")
+  rename(other, "Your design 2", "Otters")
+  expect other.texts(css("form [role=alert]")) == ["Another result has that name."]
+}
+
 test "a name that a tab hasn't heard was taken is settled as in handing in" {
   set_time_limit(3m)
   tab = open_class([saved_score("Your design 1", three_layers(), 560, 26)])
