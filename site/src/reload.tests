@@ -23,7 +23,7 @@ test "a painted design and its score are still there after a reload" {
   choose(tab, "B", "Zigzag")
   paint_at(tab, :a, 5.5, 32.5)
   reload(tab)
-  expect design_names(tab) == ["Your design", "Zigzag", "Pleated cloth"]
+  expect design_names(tab) == ["Your design 2", "Zigzag", "Pleated cloth"]
   expect materials_at(tab, [(Stand.a, 9, 32), (:a, 9, 33)]) == ["Clay", "Gravel"]
   expect scored(tab).has("Your design 1")
   tab.click(css(".scores button", text: "Your design 1"))
@@ -68,9 +68,9 @@ test "two tabs keep each other's work, even if one is left to run by itself" {
   score_a_seal(other, :c)
   one.close()
   let_demo_move_on(other)
-  expect design_names(other) == ["All gravel", "Zigzag", "Your design"]
+  expect design_names(other) == ["All gravel", "Zigzag", "Your design 2"]
   reload(other)
-  expect design_names(other) == ["Your design", "Coarse to fine", "Your design"]
+  expect design_names(other) == ["Your design 1", "Coarse to fine", "Your design 2"]
   expect scored(other).sorted() == ["Your design 1", "Your design 2"]
 }
 
