@@ -14,10 +14,13 @@ pub Entry is Json
 
 pub fn Entry.is_waiting(self) -> Bool { @clear_ml is none }
 
+// A result as it left the board. Only Board.remove makes one, so it can't bring in a made-up score.
+pub type Removed { pub readonly entry: Entry }
+
 pub type Board { pub readonly entries: List<Entry> = [] }
   claim are_sound(@entries)
-  // No result is lost, and no score ever changes.
-  claim every method { keeps_scores(old @entries, @entries) }
+  // No result is lost unless it's removed, and no score ever changes.
+  claim every method except [remove] { keeps_scores(old @entries, @entries) }
 
 spec fn keeps_scores(before: [Entry], after: [Entry]) -> Bool {
   after.size >= before.size and every index, entry in before {
@@ -111,6 +114,35 @@ pub fn Board.add(edit self, design: Design, wanted: Name) -> Name {
   name = @name_for(design, wanted)
   @entries.push(Entry { name, design })
   name
+}
+
+// Returns none if another tab has removed it first.
+pub fn Board.remove(edit self, design: Design) -> Removed? {
+  // Every other result stays as it was, and in its order.
+  claim @entries == (old @entries).filter(entry => entry.design != design)
+  claim match result {
+    some(removed) => removed.entry.design == design and (old @entries).has(removed.entry)
+    none => (old self).find(design) is none
+  }
+
+  Removed { entry: @entries.remove(try @find(design)) }
+}
+
+// Returns false if its design has come back meanwhile, and then leaves that result alone.
+pub fn Board.put_back(edit self, removed: Removed) -> Bool {
+  spec was = removed.entry
+  claim result == ((old self).find(was.design) is none)
+  claim if result {
+    @entries
+      == old @entries + [Entry { ..was, name: (old self).name_for(was.design, Name.of(was.name)) }]
+  } else {
+    @entries == old @entries
+  }
+
+  entry = removed.entry
+  if @find(entry.design) is not none { return false }
+  @entries.push(Entry { ..entry, name: @name_for(entry.design, Name.of(entry.name)) })
+  true
 }
 
 // The name that someone has typed for a result, unless it's refused.

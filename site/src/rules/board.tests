@@ -59,3 +59,39 @@ test "a name that was taken meanwhile is settled, and an erased result stays era
   board.rename(all_of(:cloth), "Moles")
   expect lines(board) == ["Otters: waiting", "otters (2): 300 / 16"]
 }
+
+fn three_results() -> Board {
+  Board([
+    Entry { name: "Otters", design: three_layers(), clear_ml: 560, percent_used: 26 },
+    Entry { name: "Herons", design: two_layers() },
+    Entry { name: "Zigzag", design: Preset.zigzag.design(), clear_ml: 380, percent_used: 20 },
+  ])
+}
+
+test "any result can be removed, and is put back as it was, but last" {
+  var board = three_results()
+  index = each(0..3)
+  (design, before) = (board.entries[index].design, lines(board))
+  others = before[..index] + before[index + 1..]
+  removed = board.remove(design) else panic("it's on the board")
+  expect lines(board) == others
+  expect board.remove(design) is none and lines(board) == others
+  expect board.put_back(removed) and lines(board) == others + [before[index]]
+}
+
+test "a result that's put back gives way to one that has taken its name" {
+  var board = three_results()
+  removed = board.remove(three_layers()) else panic("it's on the board")
+  board.rename(two_layers(), "OTTERS")
+  expect board.put_back(removed)
+  expect lines(board) == ["OTTERS: waiting", "Zigzag: 380 / 20", "Otters (2): 560 / 26"]
+}
+
+test "a removed design is scored afresh, and putting it back then changes nothing" {
+  var board = three_results()
+  removed = board.remove(three_layers()) else panic("it's on the board")
+  expect board.name_of(three_layers()) is none
+  board.record(score(three_layers(), 1, 1))
+  expect not board.put_back(removed)
+  expect lines(board) == ["Herons: waiting", "Zigzag: 380 / 20", "Your design 1: 1 / 1"]
+}
