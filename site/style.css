@@ -215,6 +215,7 @@ aside h2 { margin: 0 0 0.35rem; font-size: 0.72rem; letter-spacing: 0.08em; text
 .standings .clear { color: var(--clear); }
 .standings .name { white-space: pre-wrap; overflow-wrap: anywhere; }
 .standings button { font-size: 1rem; vertical-align: middle; }
+.standings :is(.more, .remove) button { padding-inline: 0.6rem; }
 .standings button + button { margin-left: 0.3rem; }
 .standings .tubes { padding-left: 1.8rem; }
 .standings th:nth-child(6) { padding-left: 1.8rem; }
@@ -225,20 +226,26 @@ aside h2 { margin: 0 0 0.35rem; font-size: 0.72rem; letter-spacing: 0.08em; text
 .reports { display: flex; gap: 0.5rem; align-items: start; max-height: 35dvh; padding: 0.5rem 0.8rem; overflow-y: auto; border: 1px solid var(--rule); border-radius: 0.5rem; }
 .reports ul { flex: 1; columns: 16rem; min-width: 0; margin: 0; padding: 0; list-style: none; font-size: 1.05rem; }
 .reports li { margin: 0; break-inside: avoid; }
+.removal { display: flex; gap: 0.8rem; align-items: center; min-height: 2.75rem; padding-inline: 0.3rem; }
+.removal p { min-width: 0; margin: 0; font-size: 1.25rem; }
 .unreadable { color: #ff8577; }
 .testing { font-size: 1.25rem; font-weight: 400; color: var(--muted-foreground); }
 .tube { width: 2.5rem; padding: 0; font-weight: 700; }
 .tube[aria-current="true"] { color: var(--panel); background: var(--stand); }
 
+/* A small projector needs its whole width for the columns. */
+@media (width < 72rem) {
+  .board { width: 100vw; height: 100dvh; margin: 0; padding: 0.6rem; border-radius: 0; }
+}
+
 /* A narrow board folds each result onto several lines, and gives its figures their units. */
 @media (width < 62rem) {
-  .board { width: 100vw; height: 100dvh; margin: 0; padding: 0.6rem; border-radius: 0; }
   .board > header h2 { font-size: 1.3rem; }
   .standings :is(table, tbody, tr) { display: block; min-width: 0 !important; }
   .standings :is(thead, colgroup) { display: none; }
   .standings tr:has(.place) {
     display: grid;
-    grid-template: "place layers name name" "place layers clear full" "tubes tubes tubes tubes" "more more more more" / 2rem auto auto 1fr;
+    grid-template: "place layers name name name" "place layers clear full full" "tubes tubes tubes tubes tubes" "more more more more remove" / 2rem auto auto 1fr auto;
     align-items: center;
     height: auto;
     padding: 0.5rem 0;
@@ -252,6 +259,7 @@ aside h2 { margin: 0 0 0.35rem; font-size: 0.72rem; letter-spacing: 0.08em; text
   .standings .full { grid-area: full; }
   .standings .tubes { grid-area: tubes; padding: 0.4rem 0.3rem 0.2rem; }
   .standings .more { grid-area: more; }
+  .standings .remove { grid-area: remove; }
   .standings td::before, .standings td::after { font-size: 0.85rem; font-weight: 400; color: var(--muted-foreground); }
   .standings .tubes::before { content: "Put in "; }
   .standings tr:not(:has(.testing)) .clear::after { content: " mL clear"; }

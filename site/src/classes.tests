@@ -43,6 +43,12 @@ pub fn reload(tab: BrowserTab) {
   wait(300ms)
 }
 
+pub fn standings_after_reload(tab: BrowserTab) -> List<Text> {
+  reload(tab)
+  open_board(tab)
+  standings(tab)
+}
+
 pub fn rename(tab: BrowserTab, name: Str, typed: Str) {
   tab.click("Rename {name}")
   tab.type("Name", typed)
@@ -55,4 +61,12 @@ pub fn add_designs(tab: BrowserTab, lines: [Text]) -> ignorable List<Text> {
   tab.paste("Codes, one on each line", lines.join("\n"))
   tab.click("Add")
   tab.texts(css(".reports li"))
+}
+
+// All that testing and removing have to leave alone.
+pub fn bench(tab: BrowserTab) -> List<Text> {
+  tab.texts(css(".filter-card, .chalk text"))
+    + ["a", "b", "c"].filter_map(stand => tab.attribute(css("polyline.stand-{stand}"), "points"))
+    + ["Run by itself", "Pause"].filter_map(button => tab.attribute(button, "aria-pressed"))
+    + ["Undo", "Redo"].map(button => "{tab.is_disabled(button)}")
 }

@@ -1,7 +1,7 @@
 // Tests of taking a design to another computer.
 import test_tabs { BrowserTab, css, wait }
 import ./classes {
-  add_designs, close_board, open_board, open_class, reload, rename, saved_score, standings,
+  add_designs, bench, close_board, open_board, open_class, reload, rename, saved_score, standings,
 }
 import ./rules/designs { Preset }
 import ./rules/samples { all_of, code_of, sand_maze, sealed_sand, three_layers, two_layers }
@@ -67,14 +67,6 @@ test "41 codes are refused together, and 40 are each reported" {
   report = add_designs(tab, List.filled(40, otters))
   expect report[0] == "Line 1: Added as Otters" and standings(tab).size == 1
   expect report[1..] == List.filled_by(39, k => "Line {k + 2}: Already here as Otters")
-}
-
-// All that testing has to leave alone.
-fn bench(tab: BrowserTab) -> List<Text> {
-  tab.texts(css(".filter-card, .chalk text"))
-    + ["a", "b", "c"].filter_map(stand => tab.attribute(css("polyline.stand-{stand}"), "points"))
-    + ["Run by itself", "Pause"].filter_map(button => tab.attribute(button, "aria-pressed"))
-    + ["Undo", "Redo"].map(button => "{tab.is_disabled(button)}")
 }
 
 test "a code from another browser is tested while paused, and then goes in a tube" {

@@ -1,7 +1,8 @@
 // Tests of the board that's saved, which tabs and tubes all change.
 import test_tabs { BrowserTab, css, wait }
 import ./classes {
-  add_designs, close_board, open_board, open_class, reload, rename, saved_score, standings,
+  add_designs, close_board, open_board, open_class, rename, saved_score, standings,
+  standings_after_reload,
 }
 import ./rules/samples { all_of, bed_of, code_of, sealed_sand, three_layers, two_layers }
 import ./using { design_names }
@@ -17,12 +18,6 @@ fn open_old_class_twice() -> (BrowserTab, BrowserTab) {
   other = open_class([])
   for tab in [one, other] { open_board(tab) }
   (one, other)
-}
-
-fn standings_after_reload(tab: BrowserTab) -> List<Text> {
-  reload(tab)
-  open_board(tab)
-  standings(tab)
 }
 
 test "an old class opens with pictures and codes, and two tabs keep each other's work" {

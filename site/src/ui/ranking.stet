@@ -9,6 +9,7 @@ import ../rules/inbox { Report }
 import ../rules/places
 import ./adding { AddDialog, Reports }
 import ./copying { CodeDialog }
+import ./removing { RemovalNotice, RemoveButton }
 import ./renaming { RenameDialog }
 import ./saving
 import ./session
@@ -27,8 +28,9 @@ pub view BoardIfOpen() {
   if @is_open { <BoardDialog on.close={@is_open = false}/> }
 }
 
-// `index` is the result's in the board, by which its row keeps the focus as it's renamed or moves.
-data Row { index: Int, place: Int?, name: Text, clear_ml: Int?, percent_used: Int? }
+// `index` is the result's in the board. `id` spells its design, by which its row keeps the focus as
+// it's renamed or moves, or as others are removed.
+data Row { id: Text, index: Int, place: Int?, name: Text, clear_ml: Int?, percent_used: Int? }
 Row is Fields
 
 view BoardDialog(on.close) {
@@ -37,6 +39,7 @@ view BoardDialog(on.close) {
   var reports: List<Report> = []
 
   live rows = places.rank(saving.class_board.entries).map(standing => Row {
+    id: standing.entry.design.map(material => "{Int(material)}").join(""),
     index: saving.class_board.find(standing.entry.design) else panic("it came from the board"),
     place: standing.place,
     name: standing.entry.name,
@@ -48,12 +51,13 @@ view BoardDialog(on.close) {
     column("place", "Place", sortable: false, width: 70, cell_class: "place"),
     column("layers", "Layers", width: 80, cell_class: "layers", has_data: false),
     column("name", "Design", sortable: false, cell_class: "name"),
-    column("clear_ml", "Clear mL", sortable: false, width: 130, cell_class: "clear"),
-    column("percent_used", "% full", sortable: false, width: 90, cell_class: "full"),
+    column("clear_ml", "Clear mL", sortable: false, width: 110, cell_class: "clear"),
+    column("percent_used", "% full", sortable: false, width: 80, cell_class: "full"),
     column("tubes", "Put in tube", width: 170, cell_class: "tubes", has_data: false),
-    column("more", "Code and name", width: 240, cell_class: "more", has_data: false),
+    column("more", "Code and name", width: 225, cell_class: "more", has_data: false),
+    column("remove", "Take off", width: 110, cell_class: "remove", has_data: false),
   ]
-  live table = data_table.table(@rows, row => "{row.index}", @columns, is_paged: false)
+  live table = data_table.table(@rows, row => row.id, @columns, is_paged: false)
 
   <dialog.Dialog class="board" aria-labelledby="board-title" on.close={on.close()}>
     <header>
@@ -68,6 +72,7 @@ view BoardDialog(on.close) {
     </header>
     <div role="status">
       if not @reports.is_empty() { <Reports reports={@reports} on.close={@reports = []}/> }
+      <RemovalNotice/>
     </div>
     <data_table.Table
       table={@table}
@@ -92,6 +97,7 @@ view BoardDialog(on.close) {
               </button>
             }
           }
+          "remove" => <RemoveButton entry={entry}/>
           else => "{@table.cell_text(row, field)}"
         }
       }

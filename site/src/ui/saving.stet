@@ -3,7 +3,7 @@
 import json { Json }
 import storage
 import ../rules/bed { Design }
-import ../rules/board { Board, Entry }
+import ../rules/board { Board, Entry, Removed }
 import ../rules/inbox { Report }
 import ../rules/lab { Lab, Stand }
 import ../rules/names { Name }
@@ -35,12 +35,14 @@ pub fn save_score(score: Score) {
   if not @class_board.has_score(score.design) { change_board((edit it) => it.record(score)) }
 }
 
-// A new class in another tab may have erased the design, and its score mustn't bring it back.
+// Another tab may have removed or erased the design, and its score mustn't bring it back.
 pub fn save_score_if_waiting(score: Score) {
   change_board((edit it) => if it.find(score.design) is not none { it.record(score) })
 }
 
 pub fn save_name(design: Design, name: Name) { change_board((edit it) => it.rename(design, name)) }
+
+pub fn remove(design: Design) -> Removed? { change_board((edit it) => it.remove(design)) }
 
 pub fn hand_in(pasted: Str) -> List<Report> {
   change_board((edit it) => inbox.hand_in(edit it, pasted))

@@ -9,7 +9,7 @@ live next_design = saving.class_board.entries.first_where(entry => entry.is_wait
 pub live count_waiting = saving.class_board.entries.count(entry => entry.is_waiting())
 
 task test_waiting_designs {
-  // A tube or another tab may score it first, or a new class may erase it.
+  // A tube or another tab may score it first, or it may be removed or erased.
   restart on @next_design
 
   while @next_design is some(design) {
