@@ -228,6 +228,7 @@ aside h2 { margin: 0 0 0.35rem; font-size: 0.72rem; letter-spacing: 0.08em; text
 .reports li { margin: 0; break-inside: avoid; }
 .removal { display: flex; gap: 0.8rem; align-items: center; min-height: 2.75rem; padding-inline: 0.3rem; }
 .removal p { min-width: 0; margin: 0; font-size: 1.25rem; }
+.removal button { flex: none; font-size: 1rem; }
 .unreadable { color: #ff8577; }
 .testing { font-size: 1.25rem; font-weight: 400; color: var(--muted-foreground); }
 .tube { width: 2.5rem; padding: 0; font-weight: 700; }

@@ -42,7 +42,7 @@ test "a ready-made design is removed, the places close up, and the bench is left
     "1. Otters 560 / 26", "2. Pleated cloth 480 / 27", "3. Fine to coarse 300 / 3",
     "3. Herons 300 / 16", "5. Moles 280 / 3",
   ]
-  expect standings(tab) == five and notice(tab) == ["Removed Coarse to fine"]
+  expect standings(tab) == five and notice(tab) == ["Removed Coarse to fine", "Put back"]
   close_board(tab)
   expect listed(tab) == ["Otters", "Pleated cloth", "Fine to coarse", "Herons", "Moles"]
   expect bench(tab) == before and design_names(tab)[1] == "Coarse to fine"
@@ -76,9 +76,14 @@ test "a finished trial doesn't bring a removed result back, and the next adds it
   wait(20s)
   open_board(tab)
   expect standings(tab)[1] == "2. Your design 1 560 / 26" and standings(tab).size == 6
+
+  // That's a new result, which putting the old one back leaves alone.
+  before = standings(tab)
+  tab.click("Put back")
+  expect standings(tab) == before and notice(tab) == ["Already here as Your design 1"]
 }
 
-test "a waiting design that's removed is no longer tested" {
+test "a waiting design that's removed is no longer tested, until it's put back" {
   set_time_limit(5m)
   tab = open_class([])
   open_board(tab)
@@ -87,6 +92,10 @@ test "a waiting design that's removed is no longer tested" {
   tab.click("Remove Maze")
   wait(10s)
   expect standings(tab) == ["1. Otters 560 / 26"]
+  tab.click("Put back")
+  expect standings(tab) == ["1. Otters 560 / 26", "Maze Testing…"]
+  wait(1s)
+  expect standings(tab) == ["1. Otters 560 / 26", "2. Maze 0 / 2"]
 }
 
 test "two tabs keep each other's removing and renaming, and a code adds the design afresh" {
@@ -95,7 +104,7 @@ test "two tabs keep each other's removing and renaming, and a code adds the desi
   open_board(other)
   one.click("Remove Herons")
   rename(other, "Moles", "Voles")
-  expect notice(one) == ["Removed Herons"] and notice(other) == []
+  expect notice(one) == ["Removed Herons", "Put back"] and notice(other) == []
   five: List<Text> = [
     "1. Coarse to fine 840 / 37", "2. Otters 560 / 26", "3. Pleated cloth 480 / 27",
     "4. Fine to coarse 300 / 3", "5. Voles 280 / 3",
@@ -133,5 +142,107 @@ test "a double click removes one result" {
   tab = open_six()
   tab.click("Remove Moles")
   tab.double_click("Remove Otters")
-  expect standings(tab).size == 4 and notice(tab) == ["Removed Otters"]
+  expect standings(tab).size == 4 and notice(tab) == ["Removed Otters", "Put back"]
+}
+
+test "a result is put back with its score at once, as the newest to reach the board" {
+  set_time_limit(3m)
+  tab = open_six()
+  tab.click("Remove Fine to coarse")
+  always(
+    () => not tab.has_text(css("body"), "Testing…"),
+    () => {
+      tab.click("Put back")
+      wait(300ms)
+    },
+  )
+
+  six: List<Text> = [
+    "1. Coarse to fine 840 / 37", "2. Otters 560 / 26", "3. Pleated cloth 480 / 27",
+    "4. Herons 300 / 16", "4. Fine to coarse 300 / 3", "6. Moles 280 / 3",
+  ]
+  expect standings(tab) == six and standings_after_reload(tab) == six
+}
+
+test "only the latest removal is offered, and only once, though the board is closed meanwhile" {
+  set_time_limit(3m)
+  tab = open_six()
+  for name in ["Herons", "Moles"] { tab.click("Remove {name}") }
+  expect notice(tab) == ["Removed Moles", "Put back"]
+  close_board(tab)
+  open_board(tab)
+  tab.click("Put back")
+  expect standings(tab)[3..] == ["4. Fine to coarse 300 / 3", "5. Moles 280 / 3"]
+  expect notice(tab) == ["Back on the board as Moles"]
+  close_board(tab)
+  open_board(tab)
+  expect notice(tab) == []
+}
+
+test "a result is put back as it was last saved, and gives way if its name has been taken" {
+  set_time_limit(3m)
+  tab = open_six()
+  elsewhere = [six_scores()[3], saved_score("Voles", all_of(:cloth), 280, 3)]
+  tab.store(:local, "results", "[{elsewhere.join(",")}]", is_heard: false)
+  tab.click("Remove Moles")
+  expect notice(tab) == ["Removed Voles", "Put back"]
+  rename(tab, "Otters", "voles")
+  tab.click("Put back")
+  expect notice(tab) == ["Back on the board as Voles (2)"]
+  expect standings(tab) == ["1. voles 560 / 26", "2. Voles (2) 280 / 3"]
+}
+
+test "an offer outlasts another tab's emptying the board, but not a new class in either tab" {
+  set_time_limit(5m)
+  (one, other) = (open_class(six_scores()[3..5]), open_class([]))
+  for (tab, name) in [(one, "Otters"), (other, "Herons")] {
+    open_board(tab)
+    tab.click("Remove {name}")
+  }
+
+  expect notice(one) == ["Removed Otters", "Put back"]
+  close_board(other)
+  for button in ["New class…", "Erase"] { other.click(button) }
+  open_board(other)
+  expect notice(one) == [] and notice(other) == []
+  add_designs(one, [code_of("Moles", all_of(:cloth))])
+  one.click("Remove Moles")
+  expect notice(one) == ["Removed Moles", "Put back"]
+}
+
+fn tab_to(tab: BrowserTab, button: Str) {
+  for _ in 0..12 {
+    if not tab.is_focused(button) { tab.press("tab") }
+  }
+
+  expect tab.is_focused(button)
+}
+
+test "on a phone, the keyboard alone removes the only result and puts it back" {
+  set_time_limit(3m)
+  (name, width) = each(("Otters", 390), ("WWWWWWWWWWWWWWWWWWWWWWWW", 320))
+  tab = open_class([saved_score(name, three_layers(), 560, 26)])
+  tab.resize(width, 568)
+  tab.press_in(css(".open-board"), "enter")
+  tab_to(tab, "Remove {name}")
+  tab.press("enter")
+  expect tab.has_text(css(".board"), "No results yet.") and tab.is_focused(css(".removal p"))
+  button = tab.bounding_box("Put back")
+  expect button.x >= 0.0 and button.x + button.width <= F64(width)
+  expect button.y >= 0.0 and button.y + button.height <= 568.0
+  tab.press("tab")
+  expect tab.is_focused("Put back")
+  tab.press("enter")
+  expect standings(tab) == ["1. {name} 560 / 26"] and tab.is_focused(css(".removal p"))
+}
+
+test "a result can be removed and put back when the browser can't save it" {
+  set_time_limit(3m)
+  tab = open_six()
+  tab.set_storage_full(true)
+  before = standings(tab)
+  tab.click("Remove Moles")
+  expect standings(tab) == before[..5]
+  tab.click("Put back")
+  expect standings(tab) == before
 }

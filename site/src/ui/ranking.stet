@@ -25,7 +25,12 @@ pub view BoardButton() {
 }
 
 pub view BoardIfOpen() {
-  if @is_open { <BoardDialog on.close={@is_open = false}/> }
+  if @is_open { <BoardDialog on.close={close()}/> }
+}
+
+fn close() {
+  @is_open = false
+  removing.forget_outcome()
 }
 
 // `index` is the result's in the board. `id` spells its design, by which its row keeps the focus as

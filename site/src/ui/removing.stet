@@ -1,8 +1,11 @@
-// Takes a result off the board, and says so.
+// Takes a result off the board, and offers to put it back.
 import ../rules/board { Entry, Removed }
 import ./saving
 
-var latest: Removed? = none
+// This tab's latest removal. `outcome` says what came of putting it back.
+data Removal { removed: Removed, class_number: Int, outcome: Text? = none }
+
+var latest: Removal? = none
 
 pub view RemoveButton(entry: Entry) {
   // The rows close up, so a double click's second half would land on another result's button.
@@ -12,14 +15,32 @@ pub view RemoveButton(entry: Entry) {
 }
 
 fn remove(entry: Entry) {
-  @latest = saving.remove(entry.design) else return
+  removed = saving.remove(entry.design) else return
+  @latest = Removal { removed, class_number: saving.class_number }
   Window.focus("removal")
 }
 
+fn put_back(removal: Removal) {
+  is_back = saving.put_back(removal.removed)
+  name = saving.class_board.name_of(removal.removed.entry.design) else panic("it's on the board")
+  outcome = if is_back { "Back on the board as {name}" } else { "Already here as {name}" }
+  @latest = Removal { ..removal, outcome }
+  Window.focus("removal")
+}
+
+// An offer outlasts the board's closing, but the word on one that's been taken doesn't.
+pub fn forget_outcome() {
+  if @latest?.outcome is not none { @latest = none }
+}
+
 pub view RemovalNotice() {
-  removed = @latest else return
+  removal = @latest else return
+  if removal.class_number != saving.class_number { return }
 
   <div class="removal">
-    <p id="removal" class="as-typed" tabindex="-1">"Removed {removed.entry.name}"</p>
+    <p id="removal" class="as-typed" tabindex="-1">
+      {removal.outcome else "Removed {removal.removed.entry.name}"}
+    </p>
+    if removal.outcome is none { <button on.click={put_back(removal)}>"Put back"</button> }
   </div>
 }

@@ -23,6 +23,10 @@ live results = storage.slot("results", List<Entry>())
 // Every tab shows the one board that's saved.
 pub live class_board = Board(@results.value)
 
+// Counts the new classes, since another tab can't tell an erased board from one that was emptied.
+live classes = storage.slot("classes", 0)
+pub live class_number = @classes.value
+
 pub fn open_lab() -> Lab { Lab(designs: @tubes.value.designs) }
 
 pub fn save_designs(before: [Design], after: [Design]) {
@@ -44,6 +48,8 @@ pub fn save_name(design: Design, name: Name) { change_board((edit it) => it.rena
 
 pub fn remove(design: Design) -> Removed? { change_board((edit it) => it.remove(design)) }
 
+pub fn put_back(removed: Removed) -> Bool { change_board((edit it) => it.put_back(removed)) }
+
 pub fn hand_in(pasted: Str) -> List<Report> {
   change_board((edit it) => inbox.hand_in(edit it, pasted))
 }
@@ -61,4 +67,5 @@ fn change_board<R: Owned, E>(change: pure fn(edit Board) -> R fails E) -> R fail
 pub fn erase() {
   @tubes.set(first_tubes())
   @results.set([])
+  @classes.change(it => it += 1)
 }
