@@ -2,20 +2,38 @@
 import widgets/dialog
 import widgets/tabs
 import widgets/tooltips
-import ./rules/lab { Stand }
+import ./rules/board { Board }
+import ./rules/inbox
+import ./rules/lab { Lab, Stand }
 import ./ui/card { Card }
 import ./ui/controls { Controls }
 import ./ui/inspecting { Instruments }
 import ./ui/keys
 import ./ui/palette { Palette }
 import ./ui/ranking { BoardButton, BoardIfOpen }
+import ./ui/removing
 import ./ui/results { Chart, Scores }
 import ./ui/saving
 import ./ui/session
 import ./ui/stage { Stage }
+import ./ui/testing
 
 // The class's work is only erased once someone has agreed to that.
 claim before saving.erase() { dialog.confirm returned true }
+
+// The board is only given a score that a tube's tick or a trial out of sight has returned.
+claim before Board.record(_, score) {
+  (any Lab.tick(_) returned scores { scores.has(score) })
+    or testing.score_in_worker returned some(score)
+}
+
+// The lab only ticks where its scores are saved, so none is dropped.
+claim never uses Lab.tick except [session.tick]
+
+// A removed result stays off until it finishes another trial, is handed in or is put back.
+claim never uses Board.record except [session.tick, testing.give_trial]
+claim never uses Board.add except [inbox.hand_in]
+claim never uses Board.put_back except [removing.put_back]
 
 view Page() {
   // A phone only has room for one filter at a time.

@@ -130,3 +130,29 @@ test "the board goes on working when the browser can't save it" {
   rename(tab, "Seal", "Otters")
   expect standings(tab) == ["1. Otters 0 / 0"]
 }
+
+test "a fair trial scores a design that another tab has removed, even if this one hasn't heard" {
+  set_time_limit(3m)
+  tab = open_class([saved_score("Seal", sealed_sand(), 0, 0)])
+  open_board(tab)
+  tab.click("Put Seal in tube B")
+  close_board(tab)
+  tab.store(:local, "results", "[]", is_heard: false)
+  tab.click("Pause")
+  wait(300ms)
+  expect tab.texts(css(".scores td")) == ["Your design 1", "0", "0"]
+}
+
+test "a trial that finishes loses nothing that the browser couldn't save" {
+  set_time_limit(3m)
+  tab = open_class([saved_score("Seal", sealed_sand(), 0, 0)])
+  tab.set_storage_full(true)
+  open_board(tab)
+  rename(tab, "Seal", "Walruses")
+  tab.click("Put Walruses in tube B")
+  close_board(tab)
+  tab.click("Pause")
+  wait(300ms)
+  expect tab.texts(css(".state"))[1] == "Sealed by clay"
+  expect tab.texts(css(".scores td")) == ["Walruses", "0", "0"]
+}

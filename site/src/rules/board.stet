@@ -16,11 +16,25 @@ pub fn Entry.is_waiting(self) -> Bool { @clear_ml is none }
 
 // A result as it left the board. Only Board.remove makes one, so it can't bring in a made-up score.
 pub type Removed { pub readonly entry: Entry }
+  claim is_well_named(@entry)
 
 pub type Board { pub readonly entries: List<Entry> = [] }
   claim are_sound(@entries)
   // No result is lost unless it's removed, and no score ever changes.
   claim every method except [remove] { keeps_scores(old @entries, @entries) }
+  // A result only arrives by a trial, by being handed in, or by being put back.
+  claim every method except [record, add, put_back] {
+    every entry in @entries {
+      any earlier in old @entries { earlier.design == entry.design }
+    }
+  }
+  // Its figures only come from a trial, or return with it.
+  claim every method except [record, record_if_waiting, put_back] {
+    every entry in @entries {
+      entry.is_waiting()
+        or any earlier in old @entries { entry == Entry { ..earlier, name: entry.name } }
+    }
+  }
 
 spec fn keeps_scores(before: [Entry], after: [Entry]) -> Bool {
   after.size >= before.size and every index, entry in before {
@@ -53,6 +67,10 @@ pub fn Board.new(saved: [Entry] = []) -> Board {
     any kept in result.entries { kept.design == entry.design }
   }
 
+  claim every kept in result.entries {
+    any entry in saved { kept == Entry { ..entry, name: kept.name } }
+  }
+
   var board = Board {}
   for entry in saved {
     if board.find(entry.design) is not none { continue }
@@ -76,8 +94,9 @@ pub fn Board.name_of(self, design: Design) -> Text? {
   (try preset_of(design)).label
 }
 
-// A design keeps its first score, and any name that it had while it was waiting.
-pub fn Board.record(edit self, score: Score) {
+// Whether `after` is this board once it's been given a score. A design keeps its first score, and
+// any name that it had while it was waiting.
+pub spec fn Board.takes_score(self, after: [Entry], score: Score) -> Bool {
   spec scored = Entry {
     name: "",
     design: score.design,
@@ -85,13 +104,17 @@ pub fn Board.record(edit self, score: Score) {
     percent_used: score.percent_used,
   }
 
-  claim match (old self).find(score.design) {
-    some(index) if (old @entries)[index].is_waiting() => @entries
-      == (old @entries).with_item_at(index, Entry { ..scored, name: (old @entries)[index].name })
-    some(_) => @entries == old @entries
-    none =>
-      @entries == old @entries + [Entry { ..scored, name: (old self).name_for(score.design, none) }]
+  match @find(score.design) {
+    some(index) if @entries[index].is_waiting() =>
+      after == @entries.with_item_at(index, Entry { ..scored, name: @entries[index].name })
+    some(_) => after == @entries
+    none => after == @entries + [Entry { ..scored, name: @name_for(score.design, none) }]
   }
+}
+
+pub fn Board.record(edit self, score: Score) {
+  claim (old self).takes_score(@entries, score)
+  claim @has_score(score.design)
 
   Score { design, clear_ml, percent_used } = score
   index = @find(design) else {
@@ -103,6 +126,17 @@ pub fn Board.record(edit self, score: Score) {
   if entry.is_waiting() {
     (entry.clear_ml, entry.percent_used) = (clear_ml, percent_used)
   }
+}
+
+// A trial out of sight doesn't bring back a design that was removed or erased while it ran.
+pub fn Board.record_if_waiting(edit self, score: Score) {
+  claim if (old self).find(score.design) is none {
+    @entries == old @entries
+  } else {
+    (old self).takes_score(@entries, score)
+  }
+
+  if @find(score.design) is not none { @record(score) }
 }
 
 // Adds a design to wait for its trial, and returns the name that it gets.
@@ -137,6 +171,11 @@ pub fn Board.put_back(edit self, removed: Removed) -> Bool {
       == old @entries + [Entry { ..was, name: (old self).name_for(was.design, Name.of(was.name)) }]
   } else {
     @entries == old @entries
+  }
+
+  // It only loses its name to a result that has taken it.
+  claim if result and every other in old @entries { not names.are_same(other.name, was.name) } {
+    @entries == old @entries + [was]
   }
 
   entry = removed.entry

@@ -1,5 +1,6 @@
 import ./designs { Preset }
 import ./samples { all_of, three_layers, two_layers }
+import ./trial { made_up_score }
 
 fn lines(board: Board) -> List<Text> {
   board.entries.map(entry => match (entry.clear_ml, entry.percent_used) {
@@ -8,23 +9,19 @@ fn lines(board: Board) -> List<Text> {
   })
 }
 
-fn score(design: Design, clear_ml: Int, percent_used: Int) -> Score {
-  Score { design, clear_ml, percent_used }
-}
-
 test "a design is named as it's first scored, and keeps that score" {
   var board = Board()
-  board.record(score(three_layers(), 560, 26))
-  board.record(score(Preset.zigzag.design(), 380, 20))
-  board.record(score(two_layers(), 300, 16))
-  board.record(score(three_layers(), 1, 1))
+  board.record(made_up_score(three_layers(), 560, 26))
+  board.record(made_up_score(Preset.zigzag.design(), 380, 20))
+  board.record(made_up_score(two_layers(), 300, 16))
+  board.record(made_up_score(three_layers(), 1, 1))
   expect lines(board) == ["Your design 1: 560 / 26", "Zigzag: 380 / 20", "Your design 2: 300 / 16"]
 }
 
 test "a waiting design keeps its name when it's scored" {
   var board = Board([Entry { name: "Otters", design: three_layers() }])
   expect lines(board) == ["Otters: waiting"] and not board.has_score(three_layers())
-  board.record(score(three_layers(), 560, 26))
+  board.record(made_up_score(three_layers(), 560, 26))
   expect lines(board) == ["Otters: 560 / 26"] and board.has_score(three_layers())
 }
 
@@ -44,8 +41,8 @@ test "saved results that were edited by hand get a name each, and no design come
 
 test "a result may take its own name in another case, but no other's" {
   var board = Board([Entry { name: "Otters", design: three_layers() }])
-  board.record(score(two_layers(), 300, 16))
-  board.record(score(Preset.zigzag.design(), 380, 20))
+  board.record(made_up_score(two_layers(), 300, 16))
+  board.record(made_up_score(Preset.zigzag.design(), 380, 20))
   expect board.accept_name(three_layers(), " OTTERS") == "OTTERS"
   expect board.accept_name(two_layers(), "OTTERS") fails Refusal.taken
   expect board.accept_name(Preset.zigzag.design(), "Herons") fails Refusal.not_renamable
@@ -54,7 +51,7 @@ test "a result may take its own name in another case, but no other's" {
 
 test "a name that was taken meanwhile is settled, and an erased result stays erased" {
   var board = Board([Entry { name: "Otters", design: three_layers() }])
-  board.record(score(two_layers(), 300, 16))
+  board.record(made_up_score(two_layers(), 300, 16))
   board.rename(two_layers(), "otters")
   board.rename(all_of(:cloth), "Moles")
   expect lines(board) == ["Otters: waiting", "otters (2): 300 / 16"]
@@ -91,7 +88,15 @@ test "a removed design is scored afresh, and putting it back then changes nothin
   var board = three_results()
   removed = board.remove(three_layers()) else panic("it's on the board")
   expect board.name_of(three_layers()) is none
-  board.record(score(three_layers(), 1, 1))
+  board.record(made_up_score(three_layers(), 1, 1))
   expect not board.put_back(removed)
   expect lines(board) == ["Herons: waiting", "Zigzag: 380 / 20", "Your design 1: 1 / 1"]
+}
+
+test "a trial out of sight scores a waiting design, but not one that's been removed" {
+  var board = three_results()
+  _ = board.remove(three_layers())
+  board.record_if_waiting(made_up_score(three_layers(), 560, 26))
+  board.record_if_waiting(made_up_score(two_layers(), 300, 16))
+  expect lines(board) == ["Herons: 300 / 16", "Zigzag: 380 / 20"]
 }

@@ -22,7 +22,12 @@ pub table Status | label: Str       | is_finished: Bool {
   backwashing    | "Backwashing"    | false
 }
 
-pub data Score { design: Design, clear_ml: Int, percent_used: Int }
+// Other modules can't make or change one, so every score is one that Trial.tick gave.
+pub type Score {
+  pub readonly design: Design,
+  pub readonly clear_ml: Int,
+  pub readonly percent_used: Int,
+}
 
 // A trial is fair until someone interferes with it. `history` has the milliliters of clear water
 // after each second of pouring. `status_if_stopped` is kept, since it's too slow to work out at
@@ -172,6 +177,7 @@ pub fn Trial.tick(edit self) -> ignorable Score? {
 // tank by 0.2 mL a second or has finished.
 pub fn score_of(design: Design) -> Score {
   claim result.design == design
+  claim Trial.tick returned some(result)
 
   var trial = Trial(design)
   loop {

@@ -215,3 +215,8 @@ test "each ready-made design finishes with the score that classes have saved for
   (_, clear_ml, percent_used) = finish_of(preset)
   expect score_of(preset.design()) == Score { design: preset.design(), clear_ml, percent_used }
 }
+
+// Only a trial can make a score, so the board's tests get theirs here.
+pub fn made_up_score(design: Design, clear_ml: Int, percent_used: Int) -> Score {
+  Score { design, clear_ml, percent_used }
+}

@@ -35,6 +35,7 @@ pub fn forget_outcome() {
 
 pub view RemovalNotice() {
   removal = @latest else return
+
   if removal.class_number != saving.class_number { return }
 
   <div class="removal">

@@ -35,13 +35,35 @@ pub fn save_designs(before: [Design], after: [Design]) {
   }
 }
 
-pub fn save_score(score: Score) {
+pub fn save_scores(scores: List<Score>) {
+  claim every score in scores { save_score(score) called }
+
+  for score in scores { save_score(score) }
+}
+
+fn save_score(score: Score) {
+  // Unless its design has a score already, it's in the list that's saved.
+  claim @class_board.has_score(score.design) or any change_saved(saved, _) returned _ {
+    any Board.new(_) returned newest { newest.takes_score(saved, score) }
+  }
+
+  // A save is slow in a large class, so it's skipped if it would change nothing.
+  @results.read_again()
   if not @class_board.has_score(score.design) { change_board((edit it) => it.record(score)) }
 }
 
-// Another tab may have removed or erased the design, and its score mustn't bring it back.
 pub fn save_score_if_waiting(score: Score) {
-  change_board((edit it) => if it.find(score.design) is not none { it.record(score) })
+  claim any change_saved(saved, _) returned _ {
+    any Board.new(_) returned newest {
+      if newest.find(score.design) is none {
+        saved == newest.entries
+      } else {
+        newest.takes_score(saved, score)
+      }
+    }
+  }
+
+  change_board((edit it) => it.record_if_waiting(score))
 }
 
 pub fn save_name(design: Design, name: Name) { change_board((edit it) => it.rename(design, name)) }
@@ -56,12 +78,18 @@ pub fn hand_in(pasted: Str) -> List<Report> {
 
 // Changes the newest board that's saved, which may have work that this tab hasn't heard of.
 fn change_board<R: Owned, E>(change: pure fn(edit Board) -> R fails E) -> R fails E {
-  @results.change(saved => {
-    var newest = Board(saved)
-    answer = change(edit newest)
-    saved = newest.entries
-    answer
-  })
+  @results.change(saved => change_saved(edit saved, change))
+}
+
+// It's apart from change_board so that claims can speak of the list that it leaves to be saved.
+fn change_saved<R: Owned, E>(edit saved: List<Entry>, change: pure fn(edit Board) -> R fails E) -> R
+    fails E {
+  claim Board.new(old saved) called
+
+  var newest = Board(saved)
+  answer = change(edit newest)
+  saved = newest.entries
+  answer
 }
 
 pub fn erase() {

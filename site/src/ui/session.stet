@@ -120,7 +120,11 @@ fn obey(edit lab: Lab, given: [Command]) {
 }
 
 fn run(edit lab: Lab, ticks: Int) {
-  for _ in 0..ticks {
-    for score in lab.tick() { saving.save_score(score) }
-  }
+  for _ in 0..ticks { tick(edit lab) }
+}
+
+fn tick(edit lab: Lab) {
+  claim any Lab.tick(_) returned scores { saving.save_scores(scores) called }
+
+  saving.save_scores(lab.tick())
 }
