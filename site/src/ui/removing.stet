@@ -8,8 +8,7 @@ data Removal { removed: Removed, class_number: Int, outcome: Text? = none }
 var latest: Removal? = none
 
 pub view RemoveButton(entry: Entry) {
-  // The rows close up, so a double click's second half would land on another result's button.
-  <button aria-label="Remove {entry.name}" on.click={if event.click_count <= 1 { remove(entry) }}>
+  <button aria-label="Remove {entry.name}" on.click={remove(entry)}>
     "Remove"
   </button>
 }
