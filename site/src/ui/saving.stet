@@ -68,9 +68,23 @@ pub fn save_score_if_waiting(score: Score) {
 
 pub fn save_name(design: Design, name: Name) { change_board((edit it) => it.rename(design, name)) }
 
-pub fn remove(design: Design) -> Removed? { change_board((edit it) => it.remove(design)) }
+pub fn remove(design: Design) -> Removed? {
+  claim any change_saved(saved, _) returned _ {
+    any Board.new(_) returned newest {
+      saved == newest.entries.filter(entry => entry.design != design)
+    }
+  }
 
-pub fn put_back(removed: Removed) -> Bool { change_board((edit it) => it.put_back(removed)) }
+  change_board((edit it) => it.remove(design))
+}
+
+pub fn put_back(removed: Removed) -> Bool {
+  claim any change_saved(saved, _) returned _ {
+    any Board.new(_) returned newest { newest.entries.is_prefix_of(saved) }
+  }
+
+  change_board((edit it) => it.put_back(removed))
+}
 
 pub fn hand_in(pasted: Str) -> List<Report> {
   change_board((edit it) => inbox.hand_in(edit it, pasted))
