@@ -226,8 +226,9 @@ aside h2 { margin: 0 0 0.35rem; font-size: 0.72rem; letter-spacing: 0.08em; text
 .reports { display: flex; gap: 0.5rem; align-items: start; max-height: 35dvh; padding: 0.5rem 0.8rem; overflow-y: auto; border: 1px solid var(--rule); border-radius: 0.5rem; }
 .reports ul { flex: 1; columns: 16rem; min-width: 0; margin: 0; padding: 0; list-style: none; font-size: 1.05rem; }
 .reports li { margin: 0; break-inside: avoid; }
-.removal { display: flex; gap: 0.8rem; align-items: center; min-height: 2.75rem; padding-inline: 0.3rem; }
-.removal p { min-width: 0; margin: 0; font-size: 1.25rem; }
+.removal { display: flex; gap: 0.8rem; align-items: center; min-height: 2.75rem; }
+.reports + .removal { margin-top: 0.6rem; }
+.removal p { min-width: 0; margin: 0; padding: 0.2rem 0.5rem; border-radius: 0.5rem; font-size: 1.25rem; }
 .removal button { flex: none; font-size: 1rem; }
 .unreadable { color: #ff8577; }
 .testing { font-size: 1.25rem; font-weight: 400; color: var(--muted-foreground); }

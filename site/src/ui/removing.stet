@@ -8,9 +8,7 @@ data Removal { removed: Removed, class_number: Int, outcome: Text? = none }
 var latest: Removal? = none
 
 pub view RemoveButton(entry: Entry) {
-  <button aria-label="Remove {entry.name}" on.click={remove(entry)}>
-    "Remove"
-  </button>
+  <button aria-label="Remove {entry.name}" on.click={remove(entry)}>"Remove"</button>
 }
 
 fn remove(entry: Entry) {
