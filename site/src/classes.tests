@@ -1,12 +1,17 @@
 // Helpers for the tests of the board.
 import test_tabs { BrowserTab, css, open_blank_tab, wait }
 import ./rules/bed { Design }
+import ./rules/samples { all_of, three_layers, two_layers }
 
 // A result as the page has saved it since before it had a board.
 pub fn saved_score(name: Str, design: Design, clear_ml: Int, percent_used: Int) -> Text {
   cells = design.map(material => "\"{material.name}\"").join(",")
   "\{\"name\":\"{name}\",\"design\":[{cells}],\"clear_ml\":{clear_ml},\"percent_used\":{percent_used}}"
 }
+
+pub fn otters() -> Text { saved_score("Otters", three_layers(), 560, 26) }
+pub fn herons() -> Text { saved_score("Herons", two_layers(), 300, 16) }
+pub fn moles() -> Text { saved_score("Moles", all_of(:cloth), 280, 3) }
 
 // Opens a class that has these results, and pauses it before its tubes have added any.
 pub fn open_class(saved: [Text], browser: Str = "tab") -> BrowserTab {
