@@ -1,6 +1,7 @@
 // The page. rules/ has the world, draw/ has its shaders, and ui/ has the controls round them.
 import widgets/dialog
 import widgets/tabs
+import widgets/toasts
 import widgets/tooltips
 import ./rules/board { Board }
 import ./rules/inbox
@@ -15,6 +16,7 @@ import ./ui/removing
 import ./ui/results { Chart, Scores }
 import ./ui/saving
 import ./ui/session
+import ./ui/shelf
 import ./ui/stage { Stage }
 import ./ui/testing
 
@@ -34,6 +36,9 @@ claim never uses Lab.tick except [session.tick]
 claim never uses Board.record except [session.tick, testing.give_trial]
 claim never uses Board.add except [inbox.hand_in]
 claim never uses Board.put_back except [removing.put_back]
+
+// The board is only saved by the keys of the results that have changed.
+claim never uses shelf.save except [saving.save_board, saving.erase]
 
 view Page() {
   // A phone only has room for one filter at a time.
@@ -67,6 +72,7 @@ view Page() {
       <Scores/>
     </aside>
     <BoardIfOpen/>
+    <toasts.ToastList/>
     <tooltips.Tooltips/>
     <dialog.ConfirmDialog/>
   </main>

@@ -117,7 +117,8 @@ test "added designs wait at the bottom, and take their places once they're teste
   // A teacher may go to another tab for more codes.
   tab.hide()
   wait(1s)
-  expect tab.stored(:local, "results")?.count("clear_ml") == 6
+  saved = tab.stored_keys(:local).filter_map(key => tab.stored(:local, key))
+  expect saved.sum(text => text.count("clear_ml")) == 6
   tab.show()
   expect standings(tab) == [
     "1. Coarse to fine 840 / 37", "2. Otters 560 / 26", "3. Pleated cloth 480 / 27",

@@ -7,6 +7,7 @@ import ./classes {
 }
 import ./rules/bed { Design }
 import ./rules/samples { bed_of, code_of }
+import ./using { choose }
 import ./windows { Windows }
 
 with test_tabs
@@ -135,6 +136,9 @@ test "any two changes to different results, made at one moment, end as if they'd
     }
   }
 
+  // A reload starts a new trial, which would score a removed design that's still in the tube.
+  close_board(windows.one)
+  choose(windows.one, "B", "Zigzag")
   expect standings_after_reload(windows.one) == model.map(name => "1. {name} 0 / 0")
 }
 

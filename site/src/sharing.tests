@@ -1,11 +1,12 @@
 // Tests of the board that's saved, which tabs and tubes all change.
 import test_tabs { BrowserTab, css, wait }
 import ./classes {
-  add_designs, close_board, open_board, open_class, rename, saved_score, standings,
-  standings_after_reload,
+  add_designs, close_board, herons, moles, open_board, open_class, otters, rename, saved_score,
+  standings, standings_after_reload,
 }
 import ./rules/samples { all_of, bed_of, code_of, sealed_sand, three_layers, two_layers }
 import ./using { design_names }
+import ./windows { Windows }
 
 with test_tabs
 
@@ -76,7 +77,8 @@ test "a design that's being tested doesn't come back to a class that another tab
   tab = open_class([])
   open_board(tab)
   add_designs(tab, [code_of("Seal", sealed_sand())])
-  tab.store(:local, "results", "[]", is_heard: each(true, false))
+  is_heard = each(true, false)
+  for key in tab.stored_keys(:local) { tab.store(:local, key, none, is_heard: is_heard) }
   wait(1s)
   expect standings_after_reload(tab) == []
 }
@@ -129,6 +131,21 @@ test "the board goes on working when the browser can't save it" {
   wait(1s)
   rename(tab, "Seal", "Otters")
   expect standings(tab) == ["1. Otters 0 / 0"]
+  expect tab.is_visible("Your changes couldn't be saved on this device.")
+}
+
+test "a change that couldn't be saved is saved with the next, unless its result has changed since" {
+  set_time_limit(3m)
+  var windows = Windows.open([otters(), herons(), moles()])
+  for tab in [windows.one, windows.other] { open_board(tab) }
+  windows.one.set_storage_full(true)
+  rename(windows.one, "Otters", "Stoats")
+  rename(windows.one, "Herons", "Egrets")
+  windows.one.set_storage_full(false)
+  windows.other.click("Remove Herons")
+  windows.exchange()
+  rename(windows.one, "Moles", "Voles")
+  expect standings_after_reload(windows.one) == ["1. Stoats 560 / 26", "2. Voles 280 / 3"]
 }
 
 test "a fair trial scores a design that another tab has removed, even if this one hasn't heard" {

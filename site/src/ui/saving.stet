@@ -6,8 +6,10 @@ import ../rules/bed { Design }
 import ../rules/board { Board, Entry, Removed }
 import ../rules/inbox { Report }
 import ../rules/lab { Lab, Stand }
+import ../rules/ledger { Ledger }
 import ../rules/names { Name }
 import ../rules/trial { Score }
+import ./shelf
 
 data Tubes { designs: List<Design> } where designs.size == 3
 Tubes is Json
@@ -16,12 +18,18 @@ fn first_tubes() -> Tubes { Tubes { designs: lab.first_designs() } }
 
 live tubes = storage.slot("tubes", first_tubes())
 
-// A change to the rules that alters a design's score needs a new key here, since a design that has
-// a score is never scored again.
+// The results that earlier versions saved, in one list. Only "New class" writes it now.
 live results = storage.slot("results", List<Entry>())
+live listed = Board(@results.value)
+
+// A change to the rules that alters a design's score needs new keys, here and on the shelf, since a
+// design that has a score is never scored again.
+live saved = Ledger(@listed, shelf.texts)
 
 // Every tab shows the one board that's saved.
-pub live class_board = Board(@results.value)
+pub live class_board = @saved.board
+
+live other_tabs = storage.watch("", on.outside_change: catch_up())
 
 // Counts the new classes, since another tab can't tell an erased board from one that was emptied.
 live classes = storage.slot("classes", 0)
@@ -42,24 +50,17 @@ pub fn save_scores(scores: List<Score>) {
 }
 
 fn save_score(score: Score) {
-  // Unless its design has a score already, it's in the list that's saved.
-  claim @class_board.has_score(score.design) or any change_saved(saved, _) returned _ {
-    any Board.new(_) returned newest { newest.takes_score(saved, score) }
-  }
+  claim any save_board(newest, after) returned _ { newest.board.takes_score(after.entries, score) }
 
-  // A save is slow in a large class, so it's skipped if it would change nothing.
-  @results.read_again()
-  if not @class_board.has_score(score.design) { change_board((edit it) => it.record(score)) }
+  change_board((edit it) => it.record(score))
 }
 
 pub fn save_score_if_waiting(score: Score) {
-  claim any change_saved(saved, _) returned _ {
-    any Board.new(_) returned newest {
-      if newest.find(score.design) is none {
-        saved == newest.entries
-      } else {
-        newest.takes_score(saved, score)
-      }
+  claim any save_board(newest, after) returned _ {
+    if newest.board.find(score.design) is none {
+      after.entries == newest.board.entries
+    } else {
+      newest.board.takes_score(after.entries, score)
     }
   }
 
@@ -69,19 +70,15 @@ pub fn save_score_if_waiting(score: Score) {
 pub fn save_name(design: Design, name: Name) { change_board((edit it) => it.rename(design, name)) }
 
 pub fn remove(design: Design) -> Removed? {
-  claim any change_saved(saved, _) returned _ {
-    any Board.new(_) returned newest {
-      saved == newest.entries.filter(entry => entry.design != design)
-    }
+  claim any save_board(newest, after) returned _ {
+    after.entries == newest.board.entries.filter(entry => entry.design != design)
   }
 
   change_board((edit it) => it.remove(design))
 }
 
 pub fn put_back(removed: Removed) -> Bool {
-  claim any change_saved(saved, _) returned _ {
-    any Board.new(_) returned newest { newest.entries.is_prefix_of(saved) }
-  }
+  claim any save_board(newest, after) returned _ { newest.board.entries.is_prefix_of(after.entries) }
 
   change_board((edit it) => it.put_back(removed))
 }
@@ -92,22 +89,27 @@ pub fn hand_in(pasted: Str) -> List<Report> {
 
 // Changes the newest board that's saved, which may have work that this tab hasn't heard of.
 fn change_board<R: Owned, E>(change: pure fn(edit Board) -> R fails E) -> R fails E {
-  @results.change(saved => change_saved(edit saved, change))
-}
-
-// It's apart from change_board so that claims can speak of the list that it leaves to be saved.
-fn change_saved<R: Owned, E>(edit saved: List<Entry>, change: pure fn(edit Board) -> R fails E) -> R
-    fails E {
-  claim Board.new(old saved) called
-
-  var newest = Board(saved)
-  answer = change(edit newest)
-  saved = newest.entries
+  catch_up()
+  newest = @saved
+  var after = copy newest.board
+  answer = change(edit after)
+  save_board(newest, after)
   answer
 }
 
+// It's apart from change_board so that claims can speak of the board that's saved.
+fn save_board(newest: Ledger, after: Board) {
+  shelf.save(newest.writes_for(after, Clock.now().ms()))
+}
+
+fn catch_up() {
+  @results.read_again()
+  shelf.read_again()
+}
+
 pub fn erase() {
-  @tubes.set(first_tubes())
   @results.set([])
+  shelf.clear()
+  @tubes.set(first_tubes())
   @classes.change(it => it += 1)
 }
