@@ -1,7 +1,11 @@
 // Tests of what "New class" does to the other tabs.
 import test_tabs { BrowserTab, becomes_true, css, wait }
-import ./classes { close_board, herons, open_board, open_class, otters, standings }
-import ./using { design_names }
+import ./classes {
+  add_designs, close_board, herons, open_board, open_class, otters, reload, rename, saved_score,
+  standings,
+}
+import ./rules/samples { code_of, sealed }
+import ./using { choose, design_names, paint_at }
 import ./windows { Windows }
 
 with test_tabs
@@ -74,4 +78,89 @@ test "a tab that has missed a new class doesn't score the old one's design" {
   wait(15s)
   open_board(tab)
   expect standings(tab) == first_scores
+}
+
+// All the ways in which a tab can save something of its class.
+type Act = put_back | remove | rename | finish_trials | paint | pick | undo
+
+fn act_on_old_class(tab: BrowserTab, act: Act) {
+  if act is :put_back | :remove | :rename | :pick { open_board(tab) }
+  match act {
+    :put_back => tab.click("Put back")
+    :remove => tab.click("Remove Seals")
+    :rename => rename(tab, "Seals", "Walruses")
+    :pick => tab.click("Put Seals in tube C")
+    :paint => paint_at(tab, :a, 5.5, 14.5)
+    :undo => tab.click("Undo")
+    :finish_trials => for _ in 0..2 {
+      tab.click("Pause")
+      wait(200ms)
+    }
+  }
+
+  wait(300ms)
+}
+
+test "whatever a tab does before it hears of a new class, the new class is left as it was" {
+  set_time_limit(10m)
+  act = each(Act.all)
+
+  // The new class is either saved already, or still on its way as the tab saves.
+  is_on_its_way = each(false, true)
+  var windows = Windows.open([
+    saved_score("Seals", sealed(0), 0, 0),
+    saved_score("Crabs", sealed(1), 0, 0),
+  ])
+  (teachers, behind) = (windows.one, windows.other)
+  open_board(behind)
+  for button in [
+    "Put Seals in tube A",
+    "Put Crabs in tube B",
+    "Put Crabs in tube A",
+    "Remove Crabs",
+  ] {
+    behind.click(button)
+  }
+
+  close_board(behind)
+  windows.exchange()
+
+  // The new class hands in one of the same designs.
+  start_new_class(teachers)
+  open_board(teachers)
+  add_designs(teachers, [code_of("Newts", sealed(0))])
+  wait(100ms)
+  if not is_on_its_way { windows.exchange(is_heard: false) }
+  act_on_old_class(behind, act)
+  windows.exchange()
+  expect standings(teachers) == ["1. Newts 0 / 0"]
+
+  if behind.count(css(".board")) == 0 { open_board(behind) }
+  expect standings(behind) == ["1. Newts 0 / 0"] and behind.count(css(".removal, form")) == 0
+  close_board(behind)
+  expect_fresh_bench(behind)
+  reload(teachers)
+  expect design_names(teachers) == first_designs
+}
+
+test "a new class takes the old one's names and codes off another tab's open board" {
+  set_time_limit(5m)
+  (tab, other) = (open_class([]), open_class([]))
+  open_board(tab)
+  add_designs(tab, [code_of("Seals", sealed(0))])
+  tab.click(each("Rename Seals", "Copy code of Seals"))
+  expect tab.count(css("dialog dialog, .reports")) == 2
+  start_new_class(other)
+  expect standings(tab) == [] and tab.count(css("dialog dialog, .reports")) == 0
+}
+
+test "a tab that has missed a new class hands codes in to the new one" {
+  set_time_limit(3m)
+  tab = open_and_miss_new_class()
+  open_board(tab)
+  expect add_designs(tab, [code_of("Herons", sealed(0))]) == ["Line 1: Added as Herons"]
+  wait(300ms)
+  expect standings(tab) == ["1. Herons 0 / 0"]
+  close_board(tab)
+  expect_fresh_bench(tab)
 }

@@ -6,7 +6,7 @@ import ./classes {
   standings_after_reload,
 }
 import ./rules/bed { Design }
-import ./rules/samples { bed_of, code_of }
+import ./rules/samples { code_of, sealed }
 import ./using { choose }
 import ./windows { Windows }
 
@@ -32,11 +32,6 @@ test "one window's removal and another's new name both stay, in a class that was
   for tab in [windows.one, windows.other] {
     expect standings(tab) == two and standings_after_reload(tab) == two
   }
-}
-
-// Clay seals each of these, so it's scored at once, and the board lists them as they reached it.
-fn sealed(number: Int) -> Design {
-  bed_of((column, row) => if row == 23 or row * 24 + column == number { :clay } else { :sand })
 }
 
 type Change = remove | rename | hand_in | score | put_back

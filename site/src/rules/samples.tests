@@ -31,3 +31,8 @@ pub fn sand_maze() -> Design {
 pub fn sealed_sand() -> Design {
   bed_of((_, row) => if row == 10 { :clay } else { :sand })
 }
+
+// Clay seals each of these, so it's scored at once, with 0 / 0.
+pub fn sealed(number: Int) -> Design {
+  bed_of((column, row) => if row == 23 or row * 24 + column == number { :clay } else { :sand })
+}
