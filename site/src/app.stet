@@ -38,7 +38,10 @@ claim never uses Board.add except [inbox.hand_in]
 claim never uses Board.put_back except [removing.put_back]
 
 // The board is only saved by the keys of the results that have changed.
-claim never uses shelf.save except [saving.save_board, saving.erase]
+claim never uses shelf.save except [saving.save_board]
+
+// A tab catches up with the others before it saves the board.
+claim before saving.save_board(_, _) { saving.catch_up called }
 
 view Page() {
   // A phone only has room for one filter at a time.

@@ -90,7 +90,10 @@ fn act_on_old_class(tab: BrowserTab, act: Act) {
     :remove => tab.click("Remove Seals")
     :rename => rename(tab, "Seals", "Walruses")
     :pick => tab.click("Put Seals in tube C")
-    :paint => paint_at(tab, :a, 5.5, 14.5)
+    :paint => {
+      tab.click("Cloth")
+      paint_at(tab, :a, 5.5, 14.5)
+    }
     :undo => tab.click("Undo")
     :finish_trials => for _ in 0..2 {
       tab.click("Pause")

@@ -3,11 +3,18 @@ import browser
 import widgets/dialog
 import ../rules/board { Entry }
 import ../rules/codes { NamedDesign }
+import ./saving
 
 data Shown { name: Text, code: Text }
 
 var shown: Shown? = none
 var is_copied: Bool? = none
+
+task hide_old_code {
+  restart on saving.class_number
+
+  @shown = none
+}
 
 pub action copy_code(entry: Entry) {
   restart if running

@@ -42,6 +42,17 @@ view BoardDialog(on.close) {
   var renaming: Entry? = none
   var is_adding = false
   var reports: List<Report> = []
+  var reported_class = saving.class_number
+
+  task stop_renaming_old_result {
+    restart on saving.class_number
+
+    @renaming = none
+  }
+
+  fn report(given: List<Report>) {
+    (@reports, @reported_class, @is_adding) = (given, saving.class_number, false)
+  }
 
   live rows = places.rank(saving.class_board.entries).map(standing => Row {
     id: standing.entry.design.map(material => "{Int(material)}").join(""),
@@ -76,7 +87,9 @@ view BoardDialog(on.close) {
       </button>
     </header>
     <div role="status">
-      if not @reports.is_empty() { <Reports reports={@reports} on.close={@reports = []}/> }
+      if not @reports.is_empty() and @reported_class == saving.class_number {
+        <Reports reports={@reports} on.close={@reports = []}/>
+      }
       <RemovalNotice/>
     </div>
     <data_table.Table
@@ -112,7 +125,7 @@ view BoardDialog(on.close) {
     }
     <CodeDialog/>
     if @is_adding {
-      <AddDialog on.close={@is_adding = false} on.report={(@reports, @is_adding) = (value, false)}/>
+      <AddDialog on.close={@is_adding = false} on.report={report(value)}/>
     }
   </dialog.Dialog>
 }

@@ -12,13 +12,13 @@ pub view RemoveButton(entry: Entry) {
 }
 
 fn remove(entry: Entry) {
-  removed = saving.remove(entry.design) else return
+  removed = saving.remove(saving.class_number, entry.design) else return
   @latest = Removal { removed, class_number: saving.class_number }
   Window.focus("removal")
 }
 
 fn put_back(removal: Removal) {
-  is_back = saving.put_back(removal.removed)
+  is_back = saving.put_back(removal.class_number, removal.removed) else return
   name = saving.class_board.name_of(removal.removed.entry.design) else panic("it's on the board")
   outcome = if is_back { "Back on the board as {name}" } else { "Already here as {name}" }
   @latest = Removal { ..removal, outcome }

@@ -15,7 +15,7 @@ pub view RenameDialog(entry: Entry, on.close) {
       return
     }
 
-    saving.save_name(entry.design, name)
+    saving.save_name(saving.class_number, entry.design, name)
     on.close()
   }
 

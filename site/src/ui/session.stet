@@ -27,7 +27,6 @@ pub var is_paused = false
 pub var is_fast = false
 pub var has_gpu: Bool? = none
 var is_gpu_new = false
-var is_class_new = false
 var screen: HTMLCanvasElement? = none
 
 // These wait for the next frame.
@@ -52,7 +51,6 @@ pub action start_new_class() {
     is_destructive: true,
   ) {
     saving.erase()
-    @is_class_new = true
   }
 }
 
@@ -72,8 +70,8 @@ task find_gpu {
 
 // The lab is kept on the CPU, so it outlasts a lost GPU.
 task play {
-  var lab = saving.open_lab(), scene: Scene? = none
-  run(edit lab, head_start_seconds * ticks_per_second)
+  var lab = saving.open_lab(), class_number = saving.class_number, scene: Scene? = none
+  run(edit lab, class_number, head_start_seconds * ticks_per_second)
 
   var last_frame = await Window.next_frame(), next_reading = 0.0, ticks_due = 0.25
   loop {
@@ -85,10 +83,14 @@ task play {
     ticks = ticks_due.to_int_clamped()
     ticks_due -= F64(ticks)
 
-    if replace(edit @is_class_new, false) { lab = Lab() }
+    // Any tab may have started a new class. What's waiting was meant for the old one's tubes.
+    if class_number != saving.class_number {
+      (lab, class_number, @commands, next_reading) = (Lab(), saving.class_number, [], now)
+    }
+
     given = replace(edit @commands, [])
-    if not given.is_empty() { obey(edit lab, given) }
-    run(edit lab, ticks)
+    if not given.is_empty() { obey(edit lab, class_number, given) }
+    run(edit lab, class_number, ticks)
     if now >= next_reading or not given.is_empty() {
       @readings = Stand.all.map(stand => Reading.of(stand, lab.trial(stand)))
       @is_demo = lab.demo is not none
@@ -113,18 +115,18 @@ task play {
 }
 
 // Only a person's designs are saved, or an idle tab's demo would replace them.
-fn obey(edit lab: Lab, given: [Command]) {
+fn obey(edit lab: Lab, class_number: Int, given: [Command]) {
   before = lab.designs()
   for command in given { lab.obey(command) }
-  saving.save_designs(before, lab.designs())
+  saving.save_designs(class_number, before, lab.designs())
 }
 
-fn run(edit lab: Lab, ticks: Int) {
-  for _ in 0..ticks { tick(edit lab) }
+fn run(edit lab: Lab, class_number: Int, ticks: Int) {
+  for _ in 0..ticks { tick(edit lab, class_number) }
 }
 
-fn tick(edit lab: Lab) {
-  claim any Lab.tick(_) returned scores { saving.save_scores(scores) called }
+fn tick(edit lab: Lab, class_number: Int) {
+  claim any Lab.tick(_) returned scores { saving.save_scores(class_number, scores) called }
 
-  saving.save_scores(lab.tick())
+  saving.save_scores(class_number, lab.tick())
 }

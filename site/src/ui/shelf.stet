@@ -1,5 +1,5 @@
-// Keeps texts in the browser, each under a key of its own. Unlike storage.records, it can be read
-// again just before a change, so a tab that has missed some saves doesn't undo them.
+// Keeps each class's texts in the browser, each under a key of its own. Unlike storage.records, it
+// can be read again just before a change, so a tab that has missed some saves doesn't undo them.
 import page { Storage }
 import widgets/toasts
 import ../rules/ledger { Write }
@@ -11,22 +11,23 @@ var stored = read_all()
 // What the browser has refused to save still shows in this tab, and is tried again at each save.
 var unsaved = Map<Text, Text?>()
 
-pub live texts = overlay(@stored, @unsaved)
+fn folder_of(class_number: Int) -> Text { "{prefix}{class_number}/" }
 
-fn overlay(take under: Map<Text, Text>, over: Map<Text, Text?>) -> Map<Text, Text> {
-  for key, written in over {
-    if written is some(text) { under[key] = text } else { _ = under.swap_remove(key) }
+pub fn texts_of(class_number: Int) -> Map<Text, Text> {
+  folder = folder_of(class_number)
+  var texts = Map<Text, Text>()
+  for key in @stored.keys() + @unsaved.keys() {
+    newest = @unsaved.get(key) else @stored.get(key)
+    if key.strip_prefix(folder) is some(rest) and newest is some(text) { texts[rest] = text }
   }
 
-  under
+  texts
 }
 
 fn read_all() -> Map<Text, Text> {
   var found = Map<Text, Text>()
   for key in Storage.keys(:local) {
-    if key.strip_prefix(prefix) is some(rest) and Storage.get(:local, key) is some(text) {
-      found[rest] = text
-    }
+    if key.starts_with(prefix) and Storage.get(:local, key) is some(text) { found[key] = text }
   }
 
   found
@@ -41,11 +42,13 @@ pub fn read_again() {
   @stored = newest
 }
 
-pub fn save(writes: [Write]) {
+pub fn save(class_number: Int, writes: [Write]) {
+  folder = folder_of(class_number)
+  @unsaved.retain((key, _) => key.starts_with(folder))
   had_failed = not @unsaved.is_empty()
-  for write in writes { @unsaved[write.key] = write.text }
+  for write in writes { @unsaved["{folder}{write.key}"] = write.text }
   for key, text in copy @unsaved {
-    if Storage.set(:local, "{prefix}{key}", text) { _ = @unsaved.swap_remove(key) }
+    if Storage.set(:local, key, text) { _ = @unsaved.swap_remove(key) }
   }
 
   read_again()
@@ -55,6 +58,6 @@ pub fn save(writes: [Write]) {
 }
 
 pub fn clear() {
-  @unsaved.clear()
-  save(read_all().keys().map(key => Write { key, text: none }))
+  for key in read_all().keys() { _ = Storage.set(:local, key, none) }
+  read_again()
 }
