@@ -1,7 +1,7 @@
 // Tests of what "New class" does to the other tabs.
 import test_tabs { BrowserTab, becomes_true, css, wait }
 import ./classes {
-  add_designs, close_board, herons, open_board, open_class, otters, reload, rename, saved_score,
+  add_designs, close_board, expect_fresh_bench, first_designs, herons, open_board, open_class, otters, reload, rename, saved_score,
   standings,
 }
 import ./rules/samples { code_of, sealed }
@@ -9,8 +9,6 @@ import ./using { choose, design_names, paint_at }
 import ./windows { Windows }
 
 with test_tabs
-
-const first_designs: List<Text> = ["Fine to coarse", "Coarse to fine", "Pleated cloth"]
 
 const first_scores: List<Text> = [
   "1. Coarse to fine 840 / 37",
@@ -21,11 +19,6 @@ const first_scores: List<Text> = [
 fn start_new_class(tab: BrowserTab) {
   for button in ["New class…", "Erase"] { tab.click(button) }
   wait(300ms)
-}
-
-fn expect_fresh_bench(tab: BrowserTab) {
-  expect design_names(tab) == first_designs and tab.is_disabled("Undo") and tab.is_disabled("Redo")
-  expect tab.attribute("Run by itself", "aria-pressed") == "true"
 }
 
 test "another tab's new class starts this one afresh" {
