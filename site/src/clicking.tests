@@ -1,7 +1,9 @@
 // Tests that the rest of a double click doesn't paint the tube that the first click uncovers.
-import test_tabs { BrowserTab, css, role, wait }
+import random
+import test_tabs { BoundingBox, BrowserTab, css, role, wait }
 import ./classes { expect_fresh_bench, first_designs, open_board, open_class, standings }
 import ./looking { on_canvas }
+import ./rules/designs { Preset }
 import ./rules/lab { Stand }
 import ./using { design_names, materials_at }
 
@@ -64,4 +66,79 @@ test "a double click on Cancel or Erase paints nothing, and quick clicks in a tu
   wait(100ms)
   click_bed_row(tab, :c, 6)
   expect materials_at(tab, [(Stand.c, 9, 15), (:c, 9, 18)]) == ["Sand", "Sand"]
+}
+
+// Clicks or taps a place in the window, which has to be in the target.
+fn press_at(tab: BrowserTab, target: Str, x: F64, y: F64, is_finger: Bool) {
+  box = tab.bounding_box(target)
+  if is_finger {
+    tab.finger_down(target, x - box.x, y - box.y)
+    tab.finger_up()
+  } else {
+    tab.point_at(target, x - box.x, y - box.y)
+    click_here(tab)
+  }
+}
+
+// Returns the middle of the choice, if that has uncovered the picture.
+fn press_choice(tab: BrowserTab, choice: Str, is_finger: Bool) -> (F64, F64)? {
+  box = tab.bounding_box(choice)
+  (x, y) = (box.x + box.width / 2.0, box.y + box.height / 2.0)
+  press_at(tab, choice, x, y, is_finger)
+  around = BoundingBox { x, y: y + 20.0, width: 1.0, height: 1.0 }
+  if tab.bounding_box(css("canvas")).overlaps(around) { (x, y) } else { none }
+}
+
+test "no choice over the picture paints, however often it's pressed and though the hand slips" {
+  set_time_limit(10m)
+  (width, height, is_finger) = each((1366, 768, false), (1280, 720, true), (390, 700, true))
+  var rng = random.new(u64(width))
+  tab = open_class([])
+  tab.resize(width, height)
+  tab.click("Clay")
+  var uncovered = 0
+  for _ in 0..12 {
+    stand = if width == 390 { Stand.b } else { Stand.all[rng.below(3)] }
+    label = Preset.all[rng.below(7)].label
+    (opener, choice) = match rng.below(4) {
+      0 => (Text("New class…"), role(:button, "Cancel"))
+      1 => (Text("New class…"), role(:button, "Erase"))
+      else => ("Design of filter {stand.letter}", role(:option, label))
+    }
+
+    tab.click(opener)
+    if press_choice(tab, choice, is_finger) is some((x, y)) {
+      uncovered += 1
+      slip = if is_finger { 12.0 } else { 3.0 }
+      for _ in 0..=rng.below(2) {
+        wait(Duration.from_ms(rng.below(450)))
+        press_at(tab, css("canvas"), x + slip * rng.float(), y + slip * rng.float(), is_finger)
+      }
+    }
+
+    wait(600ms)
+    expect not design_names(tab).has("Your design")
+  }
+
+  expect uncovered >= 4
+}
+
+test "a click that's aimed at the picture paints, however soon it comes after a choice" {
+  set_time_limit(5m)
+  tab = open_class([])
+  tab.click("Clay")
+  tab.click("Design of filter A")
+  (x, y) = press_choice(tab, role(:option, "Coarse to fine"), false) else panic("it's over a tube")
+
+  // It's aimed if the hand has moved or waited, or has been to the picture in between.
+  (down, pause) = each((-20.0, 0ms), (0.0, 600ms))
+  wait(pause)
+  press_at(tab, css("canvas"), x, y + down, false)
+  wait(200ms)
+  expect design_names(tab)[0] == "Your design"
+  tab.press_in("Cloth", "enter")
+  before = tab.stored(:local, "tubes")
+  press_at(tab, css("canvas"), x, y, false)
+  wait(200ms)
+  expect tab.stored(:local, "tubes") != before
 }
