@@ -8,6 +8,7 @@ import ./rules/inbox
 import ./rules/lab { Lab, Stand }
 import ./ui/card { Card }
 import ./ui/controls { Controls }
+import ./ui/double_clicks
 import ./ui/inspecting { Instruments }
 import ./ui/keys
 import ./ui/palette { Palette }
@@ -45,7 +46,7 @@ claim before saving.save_board(_, _) { saving.catch_up called }
 
 view Page() {
   // A phone only has room for one filter at a time.
-  <main class="dark showing-{keys.stand.name}">
+  <main class="dark showing-{keys.stand.name}" on.pointerup={double_clicks.note_release(event)}>
     <header class="top">
       <hgroup>
         <h1>"The Filter That Clogs"</h1>

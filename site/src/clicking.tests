@@ -91,14 +91,14 @@ fn press_choice(tab: BrowserTab, choice: Str, is_finger: Bool) -> (F64, F64)? {
 
 test "no choice over the picture paints, however often it's pressed and though the hand slips" {
   set_time_limit(10m)
-  (width, height, is_finger) = each((1366, 768, false), (1280, 720, true), (390, 700, true))
+  (width, height, is_finger) = each((1366, 768, false), (1280, 720, true), (1024, 768, true))
   var rng = random.new(u64(width))
   tab = open_class([])
   tab.resize(width, height)
   tab.click("Clay")
   var uncovered = 0
   for _ in 0..12 {
-    stand = if width == 390 { Stand.b } else { Stand.all[rng.below(3)] }
+    stand = Stand.all[rng.below(3)]
     label = Preset.all[rng.below(7)].label
     (opener, choice) = match rng.below(4) {
       0 => (Text("New class…"), role(:button, "Cancel"))

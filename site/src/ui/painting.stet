@@ -6,6 +6,7 @@ import ../rules/filter { can_paint }
 import ../rules/grid { CellId }
 import ../rules/lab { Stand }
 import ../rules/pores { Material }
+import ./double_clicks
 import ./inspecting
 import ./session
 
@@ -49,7 +50,7 @@ pub fn point_at(here: Spot?) {
 pub fn press(event: PointerEvent) {
   if event.button != 0 or is_ignored(event) { return }
   @spot = locate(event, stand_under(event))
-  if inspecting.is_magnifying { return }
+  if inspecting.is_magnifying or not double_clicks.is_aimed(event) { return }
   @painter = event.id
   session.send(:begin_stroke)
   follow(event)
