@@ -51,7 +51,9 @@ main {
 /* The stage */
 
 .filter-tabs { display: none; }
-.stage { grid-area: stage; position: relative; margin: 0; padding: 0; overflow: hidden; }
+
+/* It's clipped, since a browser scrolls what's merely hidden to show a button that gets the focus. */
+.stage { grid-area: stage; position: relative; margin: 0; padding: 0; overflow: clip; }
 .stage canvas, .chalk { position: absolute; inset: 0; width: 100%; height: 100%; }
 .stage canvas { cursor: crosshair; touch-action: none; }
 .notes { position: absolute; inset: 0.4rem 0 auto; display: grid; gap: 0.4rem; justify-items: center; pointer-events: none; }
@@ -288,4 +290,5 @@ aside h2 { margin: 0 0 0.35rem; font-size: 0.72rem; letter-spacing: 0.08em; text
   .showing-b { --slide: -100%; }
   .showing-c { --slide: -200%; }
   .filter-card:not(.showing-a .stand-a, .showing-b .stand-b, .showing-c .stand-c) { display: none; }
+  .retest:not(.showing-a .retest-a, .showing-b .retest-b, .showing-c .retest-c) { display: none; }
 }

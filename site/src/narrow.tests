@@ -37,7 +37,7 @@ test "Tab doesn't slide the picture to another tube's button" {
     expect tube_shown(tab) == stand
   }
 
-  for _ in 0..2 { tab.press("tab") }
+  for _ in 0..3 { tab.press("tab") }
   expect tab.is_focused("Test C from clean")
 }
 

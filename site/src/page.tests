@@ -186,6 +186,7 @@ test "the magnifier's caption covers no button to test from clean" {
     tab.press_in(css("canvas"), "down")
     wait(300ms)
     (buttons, caption) = (tab.bounding_boxes(css(".retest")), tab.bounding_box(css(".caption")))
-    expect buttons.size == 3 and not buttons.any(button => button.overlaps(caption))
+    expect buttons.size == (if width == 390 { 1 } else { 3 })
+    expect not buttons.any(button => button.overlaps(caption))
   }
 }

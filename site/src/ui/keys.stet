@@ -14,7 +14,11 @@ var cell: CellId = grid.cell_at(grid.columns / 2, grid.first_bed_row)
 // A run of arrow keys with Shift held is one stroke.
 var is_mid_stroke = false
 
-pub fn show(chosen: Stand) { @stand = chosen }
+// A stroke mustn't go on in a tube that has slid out of sight.
+pub fn show(chosen: Stand) {
+  @stand = chosen
+  painting.put_away()
+}
 
 pub fn show_cursor() {
   painting.point_at(Spot { stand: @stand, at: layout.center_of(@cell), place: place_of(@cell) })

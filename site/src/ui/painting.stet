@@ -73,8 +73,11 @@ pub fn release(event: PointerEvent) {
 }
 
 pub fn leave(event: PointerEvent) {
-  if not is_ignored(event) { (@spot, @painter) = (none, none) }
+  if not is_ignored(event) { put_away() }
 }
+
+// Ends any stroke, and hides the brush.
+pub fn put_away() { (@spot, @painter) = (none, none) }
 
 fn is_ignored(event: PointerEvent) -> Bool { @painter is some(id) and id != event.id }
 

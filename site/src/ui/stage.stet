@@ -32,7 +32,7 @@ pub view Stage() {
           <Chalk reading={reading}/>
           if not reading.is_fair and reading.status != :backwashing {
             <button
-              class="primary small retest"
+              class="primary small retest retest-{reading.stand.name}"
               data-tip="It was changed mid-trial, so this run won't be scored"
               on.click={session.send(:load(reading.stand, reading.design))}
             >
