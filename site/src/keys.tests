@@ -1,10 +1,11 @@
 // Tests of painting and looking with only a keyboard.
 import random
 import test_tabs { BrowserTab, css, wait }
+import ./classes { open_class }
 import ./rules/brush { Place, Shape }
 import ./rules/grid
 import ./rules/lab { Stand }
-import ./using { design_names, materials_at, open_page }
+import ./using { design_names, materials_at, open_page, paint_at }
 
 with test_tabs
 
@@ -72,4 +73,22 @@ test "the keyboard makes any brush's stroke anywhere in any tube, and it's one s
   tab.press_in("Undo", "enter")
   wait(200ms)
   expect design_names(tab) == names
+}
+
+test "after a click, Space paints nothing, and the first Enter only shows the cursor" {
+  set_time_limit(2m)
+  tab = open_class([])
+  paint_at(tab, :a, 5.5, 30.5)
+  clicked = tab.stored(:local, "tubes")
+  for (key, is_shown) in [("space", false), ("enter", true), ("space", true)] {
+    tab.press(key)
+    wait(200ms)
+    expect tab.stored(:local, "tubes") == clicked
+    expect tab.is_visible(css(".cursor")) == is_shown
+  }
+
+  expect tab.attribute(css(".stand-b .cursor"), "cy") == "12.5"
+  tab.press("enter")
+  expect materials_at(tab, [(Stand.b, 0, 12), (:b, 23, 12), (:b, 0, 13)])
+    == ["Sand", "Sand", "Gravel"]
 }
