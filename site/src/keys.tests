@@ -5,6 +5,7 @@ import ./classes { open_class }
 import ./rules/brush { Place, Shape }
 import ./rules/grid
 import ./rules/lab { Stand }
+import ./rules/pores { Material }
 import ./using { design_names, materials_at, open_page, paint_at }
 
 with test_tabs
@@ -91,4 +92,82 @@ test "after a click, Space paints nothing, and the first Enter only shows the cu
   tab.press("enter")
   expect materials_at(tab, [(Stand.b, 0, 12), (:b, 23, 12), (:b, 0, 13)])
     == ["Sand", "Sand", "Gravel"]
+}
+
+// The tube and the cell of the cursor, if it's drawn where someone can see it.
+fn cursor_in_view(tab: BrowserTab, height: Int) -> (Stand, Int)? {
+  stand = try Stand.all.first_where(it => tab.is_visible(css(".stand-{it.name} .cursor")))
+  box = tab.bounding_box(css(".cursor"))
+  if not 0.0 <= box.y + box.height / 2.0 <= F64(height) { return none }
+  [column, row] = ["cx", "cy"].map(name => tab.attribute(css(".cursor"), name)?.cut('.').0.to_int())
+    else panic("two were asked for")
+  (stand, try row * grid.columns + try column)
+}
+
+// The cells that are clay in the designs that are saved.
+fn clay_in(tab: BrowserTab) -> List<(Stand, Int)> {
+  saved = tab.stored(:local, "tubes") else return []
+  materials = saved.split('"').list().filter(word => Material.from_name(word) is not none)
+  var cells = List<(Stand, Int)>()
+  for index, material in materials {
+    if material == "clay" {
+      cells.push((Stand.all[index / grid.cell_count], index % grid.cell_count))
+    }
+  }
+
+  cells
+}
+
+test "a key only paints from a cursor that was in view, whatever came before it" {
+  set_time_limit(10m)
+  (width, height) = each((1366, 768), (390, 600))
+  var rng = random.new(u64(width))
+  tab = open_class([])
+  for button in ["Clay", "Dot"] { tab.click(button) }
+  tab.resize(width, height)
+  var painted = 0, shown = 0
+  for _ in 0..40 {
+    match rng.below(8) {
+      0 | 1 => tab.hover(css(".stage"))
+      2 => tab.focus("Pause")
+      3 => tab.scroll_by(css(".stage"), 0.0, 450.0)
+      else => {}
+    }
+
+    wait(200ms)
+    if not tab.is_focused(css("canvas")) { tab.focus(css("canvas")) }
+    (cursor, before) = (cursor_in_view(tab, height), clay_in(tab))
+    key = ["space", "enter", "shift+down", "shift+right", "down", "right"][rng.below(6)]
+    tab.press(key)
+    wait(200ms)
+    now = cursor_in_view(tab, height)
+    var expected = copy before
+    if key is "enter" | "shift+down" | "shift+right" {
+      if cursor is some(from) and now is some(to) {
+        expected.extend([from, to])
+        painted += 1
+      } else {
+        shown += 1
+      }
+    }
+
+    expect Set.of(clay_in(tab)) == Set.of(expected)
+    expect if key == "space" { now == cursor } else { now is not none }
+  }
+
+  expect painted >= 3 and shown >= 3
+}
+
+test "a key that's held down after it has shown the cursor goes on only showing it" {
+  set_time_limit(2m)
+  tab = open_class([])
+  paint_at(tab, :a, 5.5, 30.5)
+  clicked = tab.stored(:local, "tubes")
+  tab.key_down("shift")
+  key = each("enter", "down")
+  tab.key_down(key)
+  tab.key_repeat(key)
+  wait(200ms)
+  expect tab.stored(:local, "tubes") == clicked
+    and cursor_in_view(tab, 768) == some((:b, 12 * 24 + 12))
 }
