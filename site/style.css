@@ -65,8 +65,8 @@ main {
   border-radius: 1rem;
   background: var(--panel);
 }
-.keys-hint, .chalk .cursor { display: none; }
-canvas:focus-visible ~ .notes .keys-hint, canvas:focus-visible ~ .chalk .cursor { display: block; }
+.keys-hint { display: none; }
+canvas:focus-visible ~ .notes .keys-hint { display: block; }
 .stage canvas:focus-visible { outline-offset: -3px; }
 .no-gpu { position: absolute; inset: 1rem 1rem auto; }
 .chalk { display: flex; pointer-events: none; user-select: none; }

@@ -1,8 +1,8 @@
 // Tests of what "New class" does to the other tabs.
 import test_tabs { BrowserTab, becomes_true, css, wait }
 import ./classes {
-  add_designs, close_board, expect_fresh_bench, first_designs, herons, open_board, open_class, otters, reload, rename, saved_score,
-  standings,
+  add_designs, close_board, expect_fresh_bench, first_designs, herons, open_board, open_class,
+  otters, reload, rename, saved_score, standings,
 }
 import ./rules/samples { code_of, sealed }
 import ./using { choose, design_names, paint_at }

@@ -36,7 +36,7 @@ fn make(tab: BrowserTab, change: Change) {
   match change {
     :pick => choose(tab, "C", "All sand")
     :paint => paint_at(tab, :a, 5.5, 30.5)
-    :keys => tab.press_in(css("canvas"), "enter")
+    :keys => for _ in 0..2 { tab.press_in(css("canvas"), "enter") }
     :undo => {
       make(tab, :pick)
       choose(tab, "C", "Zigzag")

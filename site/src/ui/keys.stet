@@ -1,4 +1,5 @@
 // Moves the brush and the magnifier by the keyboard, a cell at a time.
+import page
 import ../draw/layout
 import ../rules/brush { Place }
 import ../rules/grid { CellId, Side }
@@ -7,12 +8,15 @@ import ./inspecting
 import ./painting { Spot }
 import ./session
 
-// The cursor is in the filter that a phone would show, so it's never out of sight.
+// The cursor is in the filter that a phone would show.
 pub var stand = Stand.b
 var cell: CellId = grid.cell_at(grid.columns / 2, grid.first_bed_row)
 
 // A run of arrow keys with Shift held is one stroke.
 var is_mid_stroke = false
+
+// Whether the cursor has been in view since before the key that's down was pressed.
+var was_in_view = false
 
 // A stroke mustn't go on in a tube that has slid out of sight.
 pub fn show(chosen: Stand) {
@@ -21,7 +25,22 @@ pub fn show(chosen: Stand) {
 }
 
 pub fn show_cursor() {
-  painting.point_at(Spot { stand: @stand, at: layout.center_of(@cell), place: place_of(@cell) })
+  painting.point_at(Spot {
+    stand: @stand,
+    at: layout.center_of(@cell),
+    place: place_of(@cell),
+    is_cursor: true,
+  })
+
+  Window.scroll_into_view("cursor")
+}
+
+// The mouse may have taken the brush, or the page may have been scrolled.
+fn is_cursor_in_view() -> Bool {
+  drawn = page.rect("#cursor") else return false
+  (width, height) = Window.size()
+  0.0 <= drawn.x + drawn.width / 2.0 <= F64(width)
+    and 0.0 <= drawn.y + drawn.height / 2.0 <= F64(height)
 }
 
 pub fn press(event: KeyEvent) {
@@ -30,9 +49,16 @@ pub fn press(event: KeyEvent) {
   side = side_of(event.key)
   if side is none and event.key is not "Enter" | " " { return }
   event.prevent_default()
+  if event.key == " " { return }
 
+  @was_in_view = is_cursor_in_view() and (@was_in_view or not event.repeat)
   start = @cell
   is_painting = (side is none or event.shift) and not inspecting.is_magnifying
+  if is_painting and not @was_in_view {
+    show_cursor()
+    return
+  }
+
   if side is some(way) { step(way, may_leave_tube: not is_painting) }
   show_cursor()
   if not is_painting { return }

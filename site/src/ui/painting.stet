@@ -10,7 +10,8 @@ import ./double_clicks
 import ./inspecting
 import ./session
 
-pub data Spot { stand: Stand, at: Vec2, place: Place }
+// `is_cursor` is true if the keyboard put the brush there.
+pub data Spot { stand: Stand, at: Vec2, place: Place, is_cursor: Bool = false }
 
 pub var material = Material.sand
 pub var shape = Shape.layer
@@ -72,8 +73,9 @@ pub fn release(event: PointerEvent) {
   if not is_ignored(event) { @painter = none }
 }
 
+// The keyboard's cursor stays, since scrolling to it may move the picture from under the mouse.
 pub fn leave(event: PointerEvent) {
-  if not is_ignored(event) { put_away() }
+  if not is_ignored(event) and @spot?.is_cursor != true { put_away() }
 }
 
 // Ends any stroke, and hides the brush.

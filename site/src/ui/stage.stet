@@ -74,8 +74,8 @@ view Chalk(reading: Reading) {
     for cell in painting.cells_under_brush(reading.stand) {
       <rect x={grid.column_of(cell)} y={grid.row_of(cell)} width="1" height="1" rx="0.2"/>
     }
-    if painting.spot is some(spot) and spot.stand == reading.stand {
-      <circle class="cursor" cx={spot.at.x} cy={spot.at.y} r="0.8"/>
+    if painting.spot is some(spot) and spot.stand == reading.stand and spot.is_cursor {
+      <circle id="cursor" class="cursor" cx={spot.at.x} cy={spot.at.y} r="0.8"/>
     }
   </svg>
 }
