@@ -1,9 +1,9 @@
 // Tests of changes that two windows make to the board at the same moment.
 import random
-import test_tabs { BrowserTab, wait }
+import test_tabs { BrowserTab, css, wait }
 import ./classes {
-  add_designs, close_board, herons, moles, open_board, otters, rename, saved_score, standings,
-  standings_after_reload,
+  add_designs, close_board, herons, moles, open_board, otters, reload, rename, saved_score,
+  standings, standings_after_reload,
 }
 import ./rules/bed { Design }
 import ./rules/samples { code_of, sealed }
@@ -156,4 +156,42 @@ test "a name that gave way to another stays as it was settled, whatever becomes 
   for tab in [windows.one, windows.other] {
     expect standings_after_reload(tab) == ["1. {name} 560 / 26", "2. Voles (2) 0 / 0"]
   }
+}
+
+// The board only draws the rows that are in view.
+fn all_standings(tab: BrowserTab) -> List<Text> {
+  var rows = Set<Text>()
+  for _ in 0..24 {
+    for row in standings(tab) { rows.add(row) }
+    tab.scroll_by(css(".standings"), 0.0, 500.0)
+    wait(200ms)
+  }
+
+  rows.keys()
+}
+
+test "a class of 150 keeps 30 removals and 30 new names while two windows test 40 designs" {
+  set_time_limit(15m)
+  var windows =
+    open_boards(List.filled_by(150, k => saved_score("Group {k}", sealed(k), 1000 - k, 5)))
+  add_designs(windows.one, List.filled_by(40, k => code_of("New {k}", sealed(200 + k))))
+  windows.one.click("Hide report")
+
+  // The other window is still scoring after this, and hears of no change until it has finished.
+  windows.exchange()
+  expect windows.other.count(css(".to-test")) == 1
+  for k in 0..30 {
+    windows.one.click("Remove Group {2 * k}")
+    rename(windows.one, "Group {2 * k + 1}", "Team {k}")
+    wait(600ms)
+  }
+
+  windows.exchange()
+  reload(windows.other)
+  windows.other.click("Pause")
+  open_board(windows.other)
+  expect all_standings(windows.other)
+    == List.filled_by(30, k => "{k + 1}. Team {k} {999 - 2 * k} / 5")
+      + List.filled_by(90, k => "{k + 31}. Group {k + 60} {940 - k} / 5")
+      + List.filled_by(40, k => "121. New {k} 0 / 0")
 }
