@@ -5,7 +5,7 @@ import ./classes {
   otters, reload, rename, saved_score, standings,
 }
 import ./rules/samples { code_of, sealed }
-import ./using { choose, design_names, paint_at }
+import ./using { choose, design_names, paint_at, point_at }
 import ./windows { Windows }
 
 with test_tabs
@@ -158,5 +158,16 @@ test "a tab that has missed a new class hands codes in to the new one" {
   wait(300ms)
   expect standings(tab) == ["1. Herons 0 / 0"]
   close_board(tab)
+  expect_fresh_bench(tab)
+}
+
+test "a stroke that began in the old class doesn't go on in the new one" {
+  set_time_limit(3m)
+  tab = open_and_miss_new_class()
+  point_at(tab, :b, 5.5, 14.5)
+  tab.pointer_down()
+  wait(300ms)
+  point_at(tab, :b, 5.5, 16.5)
+  tab.pointer_up()
   expect_fresh_bench(tab)
 }
