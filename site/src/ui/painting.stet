@@ -8,6 +8,7 @@ import ../rules/lab { Stand }
 import ../rules/pores { Material }
 import ./double_clicks
 import ./inspecting
+import ./saving
 import ./session
 
 // `is_cursor` is true if the keyboard put the brush there.
@@ -20,6 +21,12 @@ pub var spot: Spot? = none
 // The id of the pointer that's making a stroke. Until it lifts, any other finger is ignored.
 var painter: Int? = none
 pub live is_pressed = @painter is not none
+
+task end_old_stroke {
+  restart on saving.class_number
+
+  @painter = none
+}
 
 pub fn choose_material(chosen: Material) {
   @material = chosen
