@@ -140,11 +140,14 @@ test "a change that couldn't be saved is saved with the next, unless its result 
   for tab in [windows.one, windows.other] { open_board(tab) }
   windows.one.set_storage_full(true)
   rename(windows.one, "Otters", "Stoats")
+  windows.one.click("OK")
   rename(windows.one, "Herons", "Egrets")
+  expect windows.one.count(css(".toast")) == 1
   windows.one.set_storage_full(false)
   windows.other.click("Remove Herons")
   windows.exchange()
   rename(windows.one, "Moles", "Voles")
+  expect windows.one.count(css(".toast")) == 0
   expect standings_after_reload(windows.one) == ["1. Stoats 560 / 26", "2. Voles 280 / 3"]
 }
 

@@ -45,16 +45,20 @@ pub fn read_again() {
 pub fn save(class_number: Int, writes: [Write]) {
   folder = folder_of(class_number)
   @unsaved.retain((key, _) => key.starts_with(folder))
-  had_failed = not @unsaved.is_empty()
   for write in writes { @unsaved["{folder}{write.key}"] = write.text }
   for key, text in copy @unsaved {
     if Storage.set(:local, key, text) { _ = @unsaved.swap_remove(key) }
   }
 
   read_again()
-  if not had_failed and not @unsaved.is_empty() {
-    toasts.show("Your changes couldn't be saved on this device.", kind: :error, duration: 0s)
-  }
+  if @unsaved.is_empty() { warn.stop() } else if not writes.is_empty() { warn() }
+}
+
+action warn() {
+  skip if running
+
+  words = "Your changes couldn't be saved on this device."
+  _ = await toasts.show_with_button(words, "OK", kind: :error, duration: 0s)
 }
 
 pub fn clear() {
