@@ -122,6 +122,8 @@ fn save_board(newest: Ledger, after: Board) {
 
 // Catches up, and says whether there's been a new class since this one.
 fn has_ended(class_number: Int) -> Bool {
+  claim result == (class_number != @class_number)
+
   catch_up()
   class_number != @class_number
 }
