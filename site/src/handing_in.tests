@@ -93,7 +93,7 @@ test "a code from another browser is tested while paused, and then goes in a tub
   close_board(tab)
   expect design_names(tab) == ["Fine to coarse", "Coarse to fine", "Otters"]
   cells = three_layers().map(material => "\"{material.name}\"").join(",")
-  expect tab.stored(:local, "tubes")?.ends_with("[{cells}]]}") == true
+  expect tab.stored(:local, "tubes")?.ends_with("[{cells}]],\"class_number\":0}") == true
   tab.click("Undo")
   wait(300ms)
   expect design_names(tab)[2] == "Pleated cloth"
