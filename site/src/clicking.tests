@@ -142,3 +142,20 @@ test "a click that's aimed at the picture paints, however soon it comes after a 
   wait(200ms)
   expect tab.stored(:local, "tubes") != before
 }
+
+test "a double click on the button to test from clean starts a fair trial, and paints nothing" {
+  set_time_limit(3m)
+  tab = open_class([])
+  tab.click("Clay")
+  click_bed_row(tab, :b, 3)
+  wait(200ms)
+  tab.click("Water")
+  click_twice(tab, "Test B from clean", 150ms)
+  expect tab.count(css(".retest")) == 0 and tab.texts(css(".state"))[1] == "Sealed by clay"
+  tab.click("Pause")
+  wait(500ms)
+  expect tab.texts(css(".scores td")) == ["Your design 1", "0", "0"]
+  tab.click("Undo")
+  wait(300ms)
+  expect design_names(tab) == first_designs and tab.is_disabled("Undo")
+}

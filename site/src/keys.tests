@@ -171,3 +171,22 @@ test "a key that's held down after it has shown the cursor goes on only showing 
   expect tab.stored(:local, "tubes") == clicked
     and cursor_in_view(tab, 768) == some((:b, 12 * 24 + 12))
 }
+
+test "Ctrl and Alt paint nothing, and only a plain arrow takes the cursor to the next tube" {
+  set_time_limit(2m)
+  tab = open_class([])
+  for button in ["Clay", "Dot"] { tab.click(button) }
+  tab.press_in(css("canvas"), "enter")
+  expect cursor_in_view(tab, 768) == some((:b, 12 * 24 + 12))
+  for _ in 0..11 { tab.press("right") }
+  for key in ["ctrl+enter", "alt+enter"] { tab.press(key) }
+  wait(200ms)
+  expect clay_in(tab) == [] and tab.attribute("Run by itself", "aria-pressed") == "true"
+
+  last_of_row = (Stand.b, 12 * 24 + 23)
+  for (key, cursor) in [("shift+right", last_of_row), ("right", (Stand.c, 12 * 24))] {
+    tab.press(key)
+    wait(200ms)
+    expect clay_in(tab) == [last_of_row] and cursor_in_view(tab, 768) == cursor
+  }
+}

@@ -1,11 +1,12 @@
-// Tests of what "New class" does to the other tabs.
+// Tests of what "New class" does to its own tab and to the others.
 import test_tabs { BrowserTab, becomes_true, css, wait }
 import ./classes {
   add_designs, close_board, expect_fresh_bench, first_designs, herons, open_board, open_class,
   otters, reload, rename, saved_score, standings,
 }
+import ./rules/lab { Stand }
 import ./rules/samples { code_of, sealed }
-import ./using { choose, design_names, paint_at, point_at }
+import ./using { counts, design_names, paint_at, point_at }
 import ./windows { Windows }
 
 with test_tabs
@@ -19,6 +20,21 @@ const first_scores: List<Text> = [
 fn start_new_class(tab: BrowserTab) {
   for button in ["New class…", "Erase"] { tab.click(button) }
   wait(300ms)
+}
+
+test "a new class starts the bench afresh, but keeps the clock, the brush and the X-ray" {
+  set_time_limit(3m)
+  tab = open_class([otters()])
+  for button in ["Fast forward", "Cloth", "Dot", "X-ray"] { tab.click(button) }
+  paint_at(tab, :b, 5.5, 15.5)
+  expect design_names(tab)[1] == "Your design"
+  start_new_class(tab)
+  expect_fresh_bench(tab)
+  expect Stand.all.all(stand => counts(tab, stand.name, "Poured") == [0, 0, 0])
+  expect tab.count(css(".scores")) == 0
+  for button in ["Pause", "Fast forward", "Cloth", "Dot", "X-ray"] {
+    expect tab.attribute(button, "aria-pressed") == "true"
+  }
 }
 
 test "another tab's new class starts this one afresh" {

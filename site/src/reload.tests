@@ -1,6 +1,6 @@
 // Tests that a class's work outlasts the page.
-import test_tabs { BrowserTab, css, wait }
-import ./classes { reload }
+import test_tabs { BrowserTab, css, open_blank_tab, wait }
+import ./classes { first_designs, open_board, open_class, reload, standings }
 import ./rules/lab { Stand }
 import ./using { choose, design_names, let_demo_move_on, materials_at, open_page, paint_at }
 
@@ -98,4 +98,42 @@ test "a new class starts from nothing, but only if someone says yes" {
       reload(tab)
     }
   }
+}
+
+test "a class that's saved in today's form opens without an earlier class's results" {
+  set_time_limit(3m)
+  above = "6".repeat(288)
+  herons = above + "0".repeat(192) + "4".repeat(384)
+  otters = above + "0".repeat(192) + "2".repeat(192) + "4".repeat(192)
+  moles = above + "4".repeat(576)
+  saved: List<(Text, Text)> = [
+    ("classes", "2"),
+    (
+      "result/2/{herons}",
+      `{"name":"Voles","clear_ml":300,"percent_used":16,"reached":10,"named":30}`,
+    ),
+    ("result/2/{herons}/30", "Voles (2)"),
+    ("result/2/{otters}", `{"name":"Otters","reached":40,"named":40}`),
+    ("result/1/{moles}", `{"name":"Moles","clear_ml":280,"percent_used":3,"reached":1,"named":1}`),
+  ]
+
+  tab = open_blank_tab()
+  for (key, text) in saved { tab.store(:local, key, text) }
+  tab.set_frame_rate(10)
+  tab.visit("/")
+  wait(1s)
+  open_board(tab)
+  expect standings(tab) == ["1. Otters 560 / 26", "2. Voles (2) 300 / 16"]
+}
+
+test "a pick isn't saved if the demo has already put that design in the tube" {
+  set_time_limit(3m)
+  tab = open_class([])
+  tab.click("Pause")
+  let_demo_move_on(tab)
+  expect design_names(tab) == ["All gravel", "Zigzag", "All sand"]
+  choose(tab, "B", "Zigzag")
+  expect tab.attribute("Run by itself", "aria-pressed") == "false" and tab.is_disabled("Undo")
+  reload(tab)
+  expect design_names(tab) == first_designs
 }

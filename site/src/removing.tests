@@ -1,8 +1,8 @@
 // Tests of taking a result off the board, and of putting it back.
 import test_tabs { BrowserTab, css, wait }
 import ./classes {
-  add_designs, bench, close_board, open_board, open_class, rename, saved_score, standings,
-  standings_after_reload,
+  add_designs, bench, close_board, herons, moles, open_board, open_class, otters, rename,
+  saved_score, standings, standings_after_reload,
 }
 import ./rules/designs { Preset }
 import ./rules/samples { all_of, code_of, sand_maze, three_layers, two_layers }
@@ -245,4 +245,17 @@ test "a result can be removed and put back when the browser can't save it" {
   expect standings(tab) == before[..5]
   tab.click("Put back")
   expect standings(tab) == before
+}
+
+test "a result that's removed from an old class stays off, and gives up its name" {
+  set_time_limit(3m)
+  tab = open_class([otters(), herons(), moles()])
+  open_board(tab)
+  for button in ["Remove Otters", "Put back", "Remove Otters"] { tab.click(button) }
+  rename(tab, "Moles", "Otters")
+  expect standings_after_reload(tab) == ["1. Herons 300 / 16", "2. Otters 280 / 3"]
+  expect add_designs(tab, [code_of("Otters", three_layers())]) == ["Line 1: Added as Otters (2)"]
+  wait(1s)
+  expect standings_after_reload(tab)
+    == ["1. Otters (2) 560 / 26", "2. Herons 300 / 16", "3. Otters 280 / 3"]
 }

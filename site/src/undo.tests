@@ -1,6 +1,7 @@
 // Tests of taking a change back.
 import random
 import test_tabs { wait }
+import ./classes { open_class }
 import ./rules/designs { Preset }
 import ./using { choose, counts, design_names, let_demo_move_on, open_page, paint_at }
 
@@ -69,4 +70,22 @@ test "each Undo and Redo changes just the tube that its step did, whatever came 
     wait(200ms)
     expect design_names(tab) == names and tab.is_disabled("Undo") == done.is_empty()
   }
+}
+
+test "Undo keeps the latest 100 steps" {
+  set_time_limit(10m)
+  tab = open_class([])
+  choose(tab, "A", "Zigzag")
+  for pick in 0..100 {
+    choose(tab, "C", if pick % 2 == 0 { "All sand" } else { "All gravel" })
+  }
+
+  for _ in 0..100 {
+    expect tab.is_enabled("Undo")
+    tab.click("Undo")
+    wait(100ms)
+  }
+
+  expect tab.is_disabled("Undo")
+  expect design_names(tab) == ["Zigzag", "Coarse to fine", "Pleated cloth"]
 }

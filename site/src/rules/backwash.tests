@@ -5,6 +5,9 @@ import ./drift { ticks_per_second }
 import ./filter { Filter }
 import ./flow { Valve }
 import ./pores { Material }
+import ./samples { bed_of }
+import ./specks { Tally }
+import ./trial { Trial }
 
 fn run(edit filter: Filter, valve: Valve, seconds: Int) {
   filter.set_valve(valve)
@@ -113,4 +116,23 @@ test "specks that have been buried in clay stay there, and all the others are li
   run(edit filter, :reversed, 40)
   expect buried > 50 and filter.bed.trapped.count(speck => lump.has(speck.cell())) == buried
   expect filter.bed.trapped.size == buried
+}
+
+test "specks stay under an upturned cup that they don't fit through" {
+  set_time_limit(5m)
+  var trial = Trial(bed_of((column, row) => {
+    is_cup = (row == 4 and 4 <= column <= 19) or (4 <= row <= 10 and column is 4 | 19)
+    if is_cup or row >= 21 { :cloth } else { :gravel }
+  }))
+
+  while not trial.status().is_finished { trial.tick() }
+  expect (trial.status(), trial.clear_ml(), trial.percent_used()) == (:clogged, 380, 23)
+  var filter = copy trial.filter
+  run(edit filter, :reversed, 300)
+  expect filter.bed.trapped.is_empty()
+  expect Tally.of(filter.bed.suspended) == Tally { coarse: 18, medium: 198 }
+  for speck in filter.bed.suspended {
+    (column, row) = (grid.column_of(speck.cell()), grid.row_of(speck.cell()) - grid.first_bed_row)
+    expect 4 < column < 19 and 4 < row <= 10
+  }
 }
