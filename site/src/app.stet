@@ -6,20 +6,21 @@ import widgets/tooltips
 import ./rules/board { Board }
 import ./rules/inbox
 import ./rules/lab { Lab, Stand }
+import ./ui/background_trials
+import ./ui/board_dialog { BoardButton, BoardIfOpen }
 import ./ui/card { Card }
+import ./ui/chart { Chart }
 import ./ui/controls { Controls }
 import ./ui/double_clicks
 import ./ui/inspecting { Instruments }
 import ./ui/keys
 import ./ui/palette { Palette }
-import ./ui/ranking { BoardButton, BoardIfOpen }
 import ./ui/removing
-import ./ui/results { Chart, Scores }
 import ./ui/saving
+import ./ui/score_list { ScoreList }
 import ./ui/session
 import ./ui/shelf
 import ./ui/stage { Stage }
-import ./ui/testing
 
 // The class's work is only erased once someone has agreed to that.
 claim before saving.erase() { dialog.confirm returned true }
@@ -27,14 +28,14 @@ claim before saving.erase() { dialog.confirm returned true }
 // The board is only given a score that a tube's tick or a trial out of sight has returned.
 claim before Board.record(_, score) {
   (any Lab.tick(_) returned scores { scores.has(score) })
-    or testing.score_in_worker returned some(score)
+    or background_trials.score_in_worker returned some(score)
 }
 
 // The lab only ticks where its scores are saved, so none is dropped.
 claim never uses Lab.tick except [session.tick]
 
 // A removed result stays off until it finishes another trial, is handed in or is put back.
-claim never uses Board.record except [session.tick, testing.give_trial]
+claim never uses Board.record except [session.tick, background_trials.give_trial]
 claim never uses Board.add except [inbox.hand_in]
 claim never uses Board.put_back except [removing.put_back]
 
@@ -73,7 +74,7 @@ view Page() {
       <Palette/>
       <Instruments/>
       <Chart/>
-      <Scores/>
+      <ScoreList/>
     </aside>
     <BoardIfOpen/>
     <toasts.ToastList/>

@@ -2,7 +2,6 @@
 import browser
 import gpu
 import graphics
-import widgets/dialog
 import ../draw/scene { Scene }
 import ../rules/drift { ticks_per_second }
 import ../rules/lab { Command, Lab, Stand }
@@ -39,20 +38,6 @@ pub fn send(command: Command) { @commands.push(command) }
 pub fn toggle_pause() { @is_paused = not @is_paused }
 pub fn toggle_fast() { @is_fast = not @is_fast }
 pub fn draw_on(canvas: HTMLCanvasElement) { @screen = canvas }
-
-pub action start_new_class() {
-  skip if running
-
-  detail = "This erases every design and result that's saved in this browser."
-  if await dialog.confirm(
-    "Start a new class?",
-    detail: detail,
-    accept: "Erase",
-    is_destructive: true,
-  ) {
-    saving.erase()
-  }
-}
 
 // A browser may take its GPU away, as after a long sleep, and then have none for a while.
 task find_gpu {

@@ -1,4 +1,4 @@
-// The board, which ranks the class's results and is large enough for a projector.
+// Shows the board of the class's results, large enough for a projector.
 import fields { Fields }
 import icons { Icon }
 import extra/data_table { column }
@@ -6,14 +6,14 @@ import widgets/dialog
 import ../rules/board { Entry }
 import ../rules/designs { preset_of }
 import ../rules/inbox { Report }
-import ../rules/places
+import ../rules/ranking
 import ./adding { AddDialog, Reports }
+import ./background_trials
 import ./copying { CodeDialog }
 import ./removing { RemovalNotice, RemoveButton }
 import ./renaming { RenameDialog }
 import ./saving
 import ./session
-import ./testing
 import ./thumbnail { Thumbnail }
 
 var is_open = false
@@ -54,7 +54,7 @@ view BoardDialog(on.close) {
     (@reports, @reported_class, @is_adding) = (given, saving.class_number, false)
   }
 
-  live rows = places.rank(saving.class_board.entries).map(standing => Row {
+  live rows = ranking.rank(saving.class_board.entries).map(standing => Row {
     id: standing.entry.design.map(material => "{Int(material)}").join(""),
     index: saving.class_board.find(standing.entry.design) else panic("it came from the board"),
     place: standing.place,
@@ -78,8 +78,8 @@ view BoardDialog(on.close) {
   <dialog.Dialog class="board" aria-labelledby="board-title" on.close={on.close()}>
     <header>
       <h2 id="board-title">"Class results"</h2>
-      if testing.count_waiting > 0 {
-        <p class="muted to-test">"{testing.count_waiting} to test"</p>
+      if background_trials.count_waiting > 0 {
+        <p class="muted to-test">"{background_trials.count_waiting} to test"</p>
       }
       <button class="primary" on.click={@is_adding = true}>"Add designs…"</button>
       <button class="ghost icon" aria-label="Close the results" on.click={on.close()}>
