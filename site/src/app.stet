@@ -1,4 +1,5 @@
-// The page. rules/ has the world, draw/ has its shaders, and ui/ has the controls round them.
+// The page. rules/ has the world, draw/ has its shaders, ui/ has the controls round them, and
+// saving/ keeps the class's work in the browser.
 import widgets/dialog
 import widgets/tabs
 import widgets/toasts
@@ -6,6 +7,11 @@ import widgets/tooltips
 import ./rules/board { Board }
 import ./rules/inbox
 import ./rules/lab { Lab, Stand }
+import ./saving/classes
+import ./saving/old_list
+import ./saving/saved_board
+import ./saving/saved_tubes
+import ./saving/shelf
 import ./ui/background_trials
 import ./ui/board_dialog { BoardButton, BoardIfOpen }
 import ./ui/card { Card }
@@ -14,16 +20,19 @@ import ./ui/controls { Controls }
 import ./ui/double_clicks
 import ./ui/inspecting { Instruments }
 import ./ui/keys
+import ./ui/new_class
 import ./ui/palette { Palette }
 import ./ui/removing
-import ./ui/saving
 import ./ui/score_list { ScoreList }
 import ./ui/session
-import ./ui/shelf
 import ./ui/stage { Stage }
 
 // The class's work is only erased once someone has agreed to that.
-claim before saving.erase() { dialog.confirm returned true }
+claim before new_class.erase() { dialog.confirm returned true }
+claim never uses old_list.erase except [new_class.erase]
+claim never uses shelf.clear except [new_class.erase]
+claim never uses saved_tubes.erase except [new_class.erase]
+claim never uses classes.start_next except [new_class.erase]
 
 // The board is only given a score that a tube's tick or a trial out of sight has returned.
 claim before Board.record(_, score) {
@@ -40,10 +49,10 @@ claim never uses Board.add except [inbox.hand_in]
 claim never uses Board.put_back except [removing.put_back]
 
 // The board is only saved by the keys of the results that have changed.
-claim never uses shelf.save except [saving.save_board]
+claim never uses shelf.save except [saved_board.save_board]
 
 // A tab catches up with the others before it saves the board.
-claim before saving.save_board(_, _) { saving.catch_up called }
+claim before saved_board.save_board(_, _) { classes.catch_up called }
 
 view Page() {
   // A phone only has room for one filter at a time.

@@ -1,14 +1,14 @@
 // Takes pasted codes, and says what became of each.
 import widgets/dialog
 import ../rules/inbox { Report, most_codes }
-import ./saving
+import ../saving/saved_board
 
 pub view AddDialog(on.close, on.report: List<Report>) {
   var pasted = ""
   var problem: Text? = none
 
   fn add() {
-    reports = saving.hand_in(@pasted) catch too_many {
+    reports = saved_board.hand_in(@pasted) catch too_many {
       @problem = "That's {too_many.count} lines, so none was added. Paste {most_codes} at most."
       return
     }

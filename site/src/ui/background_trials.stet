@@ -3,11 +3,11 @@
 import worker
 import ../rules/bed { Design }
 import ../rules/trial { Score }
-import ./saving
+import ../saving/saved_board
 
-live next_design = saving.class_board.entries.first_where(entry => entry.is_waiting())?.design
+live next_design = saved_board.current.entries.first_where(entry => entry.is_waiting())?.design
 
-pub live count_waiting = saving.class_board.entries.count(entry => entry.is_waiting())
+pub live count_waiting = saved_board.current.entries.count(entry => entry.is_waiting())
 
 task test_waiting_designs {
   // A tube or another tab may score it first, or it may be removed or erased.
@@ -18,11 +18,12 @@ task test_waiting_designs {
 
 fn give_trial(design: Design) {
   claim any score_in_worker(given) returned answer {
-    given == design and if answer is some(score) { saving.save_score_if_waiting(score) returned _ }
+    given == design
+      and if answer is some(score) { saved_board.save_score_if_waiting(score) returned _ }
   }
 
   if await score_in_worker(design) is some(score) {
-    saving.save_score_if_waiting(score)
+    saved_board.save_score_if_waiting(score)
   } else {
     // The worker's script didn't load, as when the network is down for a while.
     await sleep(2s)

@@ -7,12 +7,13 @@ import ../rules/board { Entry }
 import ../rules/designs { preset_of }
 import ../rules/inbox { Report }
 import ../rules/ranking
+import ../saving/classes
+import ../saving/saved_board
 import ./adding { AddDialog, Reports }
 import ./background_trials
 import ./copying { CodeDialog }
 import ./removing { RemovalNotice, RemoveButton }
 import ./renaming { RenameDialog }
-import ./saving
 import ./session
 import ./thumbnail { Thumbnail }
 
@@ -42,21 +43,21 @@ view BoardDialog(on.close) {
   var renaming: Entry? = none
   var is_adding = false
   var reports: List<Report> = []
-  var reported_class = saving.class_number
+  var reported_class = classes.number
 
   task stop_renaming_old_result {
-    restart on saving.class_number
+    restart on classes.number
 
     @renaming = none
   }
 
   fn report(given: List<Report>) {
-    (@reports, @reported_class, @is_adding) = (given, saving.class_number, false)
+    (@reports, @reported_class, @is_adding) = (given, classes.number, false)
   }
 
-  live rows = ranking.rank(saving.class_board.entries).map(standing => Row {
+  live rows = ranking.rank(saved_board.current.entries).map(standing => Row {
     id: standing.entry.design.map(material => "{Int(material)}").join(""),
-    index: saving.class_board.find(standing.entry.design) else panic("it came from the board"),
+    index: saved_board.current.find(standing.entry.design) else panic("it came from the board"),
     place: standing.place,
     name: standing.entry.name,
     clear_ml: standing.entry.clear_ml,
@@ -87,7 +88,7 @@ view BoardDialog(on.close) {
       </button>
     </header>
     <div role="status">
-      if not @reports.is_empty() and @reported_class == saving.class_number {
+      if not @reports.is_empty() and @reported_class == classes.number {
         <Reports reports={@reports} on.close={@reports = []}/>
       }
       <RemovalNotice/>
@@ -100,7 +101,7 @@ view BoardDialog(on.close) {
       class="standings"
     >
       view cell(row, field) {
-        entry = saving.class_board.entries.get(row.index) else return
+        entry = saved_board.current.entries.get(row.index) else return
         match field {
           "layers" => <Thumbnail design={entry.design} name={entry.name}/>
           "clear_ml" if entry.is_waiting() => <span class="testing">"Testing…"</span>

@@ -2,13 +2,13 @@
 import extra/data_table { column }
 import widgets/menus
 import ../rules/designs { Preset, preset_of }
+import ../saving/saved_board
 import ./reading { Count, Reading }
-import ./saving
 import ./session
 
 pub view Card(reading: Reading) {
   live preset = preset_of(reading.design)
-  live name = saving.class_board.name_of(reading.design) else "Your design"
+  live name = saved_board.current.name_of(reading.design) else "Your design"
 
   <section
     class="filter-card stand-{reading.stand.name}"

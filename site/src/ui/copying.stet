@@ -3,7 +3,7 @@ import browser
 import widgets/dialog
 import ../rules/board { Entry }
 import ../rules/codes { NamedDesign }
-import ./saving
+import ../saving/classes
 
 data Shown { name: Text, code: Text }
 
@@ -11,7 +11,7 @@ var shown: Shown? = none
 var is_copied: Bool? = none
 
 task hide_old_code {
-  restart on saving.class_number
+  restart on classes.number
 
   @shown = none
 }

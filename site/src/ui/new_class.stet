@@ -1,6 +1,9 @@
 // Erases a class's work, once someone has agreed to that.
 import widgets/dialog
-import ./saving
+import ../saving/classes
+import ../saving/old_list
+import ../saving/saved_tubes
+import ../saving/shelf
 
 pub view NewClassButton() {
   <button class="ghost small new-class" on.click={start_new_class()}>"New class…"</button>
@@ -16,6 +19,15 @@ action start_new_class() {
     accept: "Erase",
     is_destructive: true,
   ) {
-    saving.erase()
+    erase()
   }
+}
+
+fn erase() {
+  old_list.erase()
+  shelf.clear()
+  saved_tubes.erase()
+
+  // This comes last, so that no tab sees the old list as the new class's.
+  classes.start_next()
 }

@@ -6,9 +6,9 @@ import ../rules/filter { can_paint }
 import ../rules/grid { CellId }
 import ../rules/lab { Stand }
 import ../rules/pores { Material }
+import ../saving/classes
 import ./double_clicks
 import ./inspecting
-import ./saving
 import ./session
 
 // `is_cursor` is true if the keyboard put the brush there.
@@ -23,7 +23,7 @@ var painter: Int? = none
 pub live is_pressed = @painter is not none
 
 task end_old_stroke {
-  restart on saving.class_number
+  restart on classes.number
 
   @painter = none
 }

@@ -1,6 +1,7 @@
 // Takes a result off the board, and offers to put it back.
 import ../rules/board { Entry, Removed }
-import ./saving
+import ../saving/classes
+import ../saving/saved_board
 
 // This tab's latest removal. `outcome` says what came of putting it back.
 data Removal { removed: Removed, class_number: Int, outcome: Text? = none }
@@ -12,14 +13,14 @@ pub view RemoveButton(entry: Entry) {
 }
 
 fn remove(entry: Entry) {
-  removed = saving.remove(saving.class_number, entry.design) else return
-  @latest = Removal { removed, class_number: saving.class_number }
+  removed = saved_board.remove(classes.number, entry.design) else return
+  @latest = Removal { removed, class_number: classes.number }
   Window.focus("removal")
 }
 
 fn put_back(removal: Removal) {
-  is_back = saving.put_back(removal.class_number, removal.removed) else return
-  name = saving.class_board.name_of(removal.removed.entry.design) else panic("it's on the board")
+  is_back = saved_board.put_back(removal.class_number, removal.removed) else return
+  name = saved_board.current.name_of(removal.removed.entry.design) else panic("it's on the board")
   outcome = if is_back { "Back on the board as {name}" } else { "Already here as {name}" }
   @latest = Removal { ..removal, outcome }
   Window.focus("removal")
@@ -33,7 +34,7 @@ pub fn forget_outcome() {
 pub view RemovalNotice() {
   removal = @latest else return
 
-  if removal.class_number != saving.class_number { return }
+  if removal.class_number != classes.number { return }
 
   <div class="removal">
     <p id="removal" class="as-typed" tabindex="-1">

@@ -3,19 +3,20 @@ import browser
 import widgets/dialog
 import ../rules/board { Entry }
 import ../rules/names { Refusal }
-import ./saving
+import ../saving/classes
+import ../saving/saved_board
 
 pub view RenameDialog(entry: Entry, on.close) {
   var typed = entry.name
   var refusal: Refusal? = none
 
   fn rename() {
-    name = saving.class_board.accept_name(entry.design, @typed) catch why {
+    name = saved_board.current.accept_name(entry.design, @typed) catch why {
       @refusal = why
       return
     }
 
-    saving.save_name(saving.class_number, entry.design, name)
+    saved_board.rename(classes.number, entry.design, name)
     on.close()
   }
 

@@ -1,15 +1,15 @@
 // The side panel's short list of the class's results.
 import fields { Fields }
 import extra/data_table { column }
+import ../saving/saved_board
 import ./new_class { NewClassButton }
-import ./saving
 import ./session
 
 data Row { name: Text, clear_ml: Int?, percent_used: Int? }
 Row is Fields
 
 pub view ScoreList() {
-  live rows = saving.class_board.entries.map(entry => Row {
+  live rows = saved_board.current.entries.map(entry => Row {
     name: entry.name,
     clear_ml: entry.clear_ml,
     percent_used: entry.percent_used,
@@ -57,6 +57,6 @@ pub view ScoreList() {
 }
 
 fn bring_back(name: Str) {
-  entry = saving.class_board.entries.first_where(it => it.name == name) else return
+  entry = saved_board.current.entries.first_where(it => it.name == name) else return
   session.send(:load(:b, entry.design))
 }

@@ -5,9 +5,11 @@ import graphics
 import ../draw/scene { Scene }
 import ../rules/drift { ticks_per_second }
 import ../rules/lab { Command, Lab, Stand }
+import ../saving/classes
+import ../saving/saved_board
+import ../saving/saved_tubes
 import ./inspecting
 import ./reading { Reading }
-import ./saving
 
 const fast_speed = 4.0
 
@@ -55,7 +57,7 @@ task find_gpu {
 
 // The lab is kept on the CPU, so it outlasts a lost GPU.
 task play {
-  var lab = saving.open_lab(), class_number = saving.class_number, scene: Scene? = none
+  var lab = Lab(designs: saved_tubes.designs()), class_number = classes.number, scene: Scene? = none
   run(edit lab, class_number, head_start_seconds * ticks_per_second)
 
   var last_frame = await Window.next_frame(), next_reading = 0.0, ticks_due = 0.25
@@ -69,8 +71,8 @@ task play {
     ticks_due -= F64(ticks)
 
     // Any tab may have started a new class. What's waiting was meant for the old one's tubes.
-    if class_number != saving.class_number {
-      (lab, class_number, @commands, next_reading) = (Lab(), saving.class_number, [], now)
+    if class_number != classes.number {
+      (lab, class_number, @commands, next_reading) = (Lab(), classes.number, [], now)
     }
 
     given = replace(edit @commands, [])
@@ -103,7 +105,7 @@ task play {
 fn obey(edit lab: Lab, class_number: Int, given: [Command]) {
   before = lab.designs()
   for command in given { lab.obey(command) }
-  saving.save_designs(class_number, before, lab.designs())
+  saved_tubes.save_changes(class_number, before, lab.designs())
 }
 
 fn run(edit lab: Lab, class_number: Int, ticks: Int) {
@@ -111,7 +113,7 @@ fn run(edit lab: Lab, class_number: Int, ticks: Int) {
 }
 
 fn tick(edit lab: Lab, class_number: Int) {
-  claim any Lab.tick(_) returned scores { saving.save_scores(class_number, scores) called }
+  claim any Lab.tick(_) returned scores { saved_board.save_scores(class_number, scores) called }
 
-  saving.save_scores(class_number, lab.tick())
+  saved_board.save_scores(class_number, lab.tick())
 }
