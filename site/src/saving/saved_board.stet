@@ -17,20 +17,22 @@ live newest_ledger = Ledger(old_list.as_board, shelf.texts_of(classes.number))
 // The board that every tab shows.
 pub live current = @newest_ledger.board
 
-pub fn save_scores(class_number: Int, scores: List<Score>) {
-  claim every score in scores { save_score(class_number, score) called }
+pub fn save_scores(scores: List<Score>) {
+  claim every score in scores { save_score(score) called }
 
-  for score in scores { save_score(class_number, score) }
+  for score in scores { save_score(score) }
 }
 
-fn save_score(class_number: Int, score: Score) {
-  claim classes.has_ended(class_number) returned true
+fn save_score(score: Score) {
+  claim classes.has_ended returned true
     or any save_board(newest, after) returned _ { newest.board.takes_score(after.entries, score) }
 
-  if classes.has_ended(class_number) { return }
+  classes.catch_up()
+  if classes.has_ended() { return }
   change_board((edit it) => it.record(score))
 }
 
+// If a new class has started, this only scores a design that's waiting there too.
 pub fn save_score_if_waiting(score: Score) {
   claim any save_board(newest, after) returned _ {
     if newest.board.find(score.design) is none {
@@ -44,28 +46,33 @@ pub fn save_score_if_waiting(score: Score) {
   change_board((edit it) => it.record_if_waiting(score))
 }
 
-pub fn rename(class_number: Int, design: Design, name: Name) {
-  if not classes.has_ended(class_number) { change_board((edit it) => it.rename(design, name)) }
+pub fn rename(design: Design, name: Name) {
+  classes.catch_up()
+  if classes.has_ended() { return }
+  change_board((edit it) => it.rename(design, name))
 }
 
-pub fn remove(class_number: Int, design: Design) -> Removed? {
-  claim classes.has_ended(class_number) returned true or any save_board(newest, after) returned _ {
+pub fn remove(design: Design) -> Removed? {
+  claim classes.has_ended returned true or any save_board(newest, after) returned _ {
     after.entries == newest.board.entries.filter(entry => entry.design != design)
   }
 
-  if classes.has_ended(class_number) { return none }
+  classes.catch_up()
+  if classes.has_ended() { return none }
   change_board((edit it) => it.remove(design))
 }
 
 // Returns none if its class has ended, and false if its design has come back meanwhile.
-pub fn put_back(class_number: Int, removed: Removed) -> Bool? {
-  claim classes.has_ended(class_number) returned true
+pub fn put_back(removed: Removed) -> Bool? {
+  claim classes.has_ended returned true
     or any save_board(newest, after) returned _ { newest.board.entries.is_prefix_of(after.entries) }
 
-  if classes.has_ended(class_number) { return none }
+  classes.catch_up()
+  if classes.has_ended() { return none }
   change_board((edit it) => it.put_back(removed))
 }
 
+// Codes belong to no class, so they go to a new one if that has started.
 pub fn hand_in(pasted: Str) -> List<Report> {
   classes.catch_up()
   change_board((edit it) => inbox.hand_in(edit it, pasted))

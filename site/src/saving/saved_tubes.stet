@@ -21,9 +21,12 @@ live tubes = storage.slot("tubes", first_tubes())
 
 pub fn designs() -> List<Design> { @tubes.value.designs_in(classes.number) }
 
-pub fn save_changes(class_number: Int, before: [Design], after: [Design]) {
+pub fn save_changes(before: [Design], after: [Design]) {
   for index, design in after {
-    if design == before[index] or classes.has_ended(class_number) { continue }
+    if design == before[index] { continue }
+    classes.catch_up()
+    if classes.has_ended() { return }
+    class_number = classes.number
     @tubes.change(it => {
       it = Tubes { designs: it.designs_in(class_number), class_number }
       it.designs[index] = design

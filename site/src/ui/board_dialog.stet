@@ -7,7 +7,7 @@ import ../rules/board { Entry }
 import ../rules/designs { preset_of }
 import ../rules/inbox { Report }
 import ../rules/ranking
-import ../saving/classes
+import ../saving/classes { class_var }
 import ../saving/saved_board
 import ./adding { AddDialog, Reports }
 import ./background_trials
@@ -40,19 +40,13 @@ data Row { id: Text, index: Int, place: Int?, name: Text, clear_ml: Int?, percen
 Row is Fields
 
 view BoardDialog(on.close) {
-  var renaming: Entry? = none
+  live renaming = class_var<Entry?>(none)
+  live reports = class_var<List<Report>>([])
   var is_adding = false
-  var reports: List<Report> = []
-  var reported_class = classes.number
-
-  task stop_renaming_old_result {
-    restart on classes.number
-
-    @renaming = none
-  }
 
   fn report(given: List<Report>) {
-    (@reports, @reported_class, @is_adding) = (given, classes.number, false)
+    @reports.set(given)
+    @is_adding = false
   }
 
   live rows = ranking.rank(saved_board.current.entries).map(standing => Row {
@@ -88,8 +82,8 @@ view BoardDialog(on.close) {
       </button>
     </header>
     <div role="status">
-      if not @reports.is_empty() and @reported_class == classes.number {
-        <Reports reports={@reports} on.close={@reports = []}/>
+      if not @reports.value.is_empty() {
+        <Reports reports={@reports.value} on.close={@reports.set([])}/>
       }
       <RemovalNotice/>
     </div>
@@ -111,7 +105,7 @@ view BoardDialog(on.close) {
               "Copy code"
             </button>
             if preset_of(entry.design) is none {
-              <button aria-label="Rename {entry.name}" on.click={@renaming = entry}>
+              <button aria-label="Rename {entry.name}" on.click={@renaming.set(entry)}>
                 "Rename"
               </button>
             }
@@ -121,8 +115,8 @@ view BoardDialog(on.close) {
         }
       }
     </data_table.Table>
-    if @renaming is some(entry) {
-      <RenameDialog entry={entry} on.close={@renaming = none}/>
+    if @renaming.value is some(entry) {
+      <RenameDialog entry={entry} on.close={@renaming.set(none)}/>
     }
     <CodeDialog/>
     if @is_adding {

@@ -3,31 +3,26 @@ import browser
 import widgets/dialog
 import ../rules/board { Entry }
 import ../rules/codes { NamedDesign }
-import ../saving/classes
+import ../saving/classes { class_var }
 
 data Shown { name: Text, code: Text }
 
-var shown: Shown? = none
+live shown = class_var<Shown?>(none)
 var is_copied: Bool? = none
-
-task hide_old_code {
-  restart on classes.number
-
-  @shown = none
-}
 
 pub action copy_code(entry: Entry) {
   restart if running
 
   code = codes.write(NamedDesign { name: entry.name, design: entry.design })
-  (@shown, @is_copied) = (Shown { name: entry.name, code }, none)
+  @shown.set(Shown { name: entry.name, code })
+  @is_copied = none
   @is_copied = await Clipboard.write(code)
 }
 
 pub view CodeDialog() {
-  it = @shown else return
+  it = @shown.value else return
 
-  <dialog.Dialog class="stack" aria-labelledby="code-title" on.close={@shown = none}>
+  <dialog.Dialog class="stack" aria-labelledby="code-title" on.close={@shown.set(none)}>
     <h2 id="code-title" class="as-typed">"Code for {it.name}"</h2>
     <textarea
       class="code"
@@ -44,6 +39,6 @@ pub view CodeDialog() {
         none => {}
       }
     </p>
-    <footer><button class="primary" on.click={@shown = none}>"Done"</button></footer>
+    <footer><button class="primary" on.click={@shown.set(none)}>"Done"</button></footer>
   </dialog.Dialog>
 }

@@ -6,7 +6,7 @@ import ../rules/filter { can_paint }
 import ../rules/grid { CellId }
 import ../rules/lab { Stand }
 import ../rules/pores { Material }
-import ../saving/classes
+import ../saving/classes { class_var }
 import ./double_clicks
 import ./inspecting
 import ./session
@@ -19,14 +19,8 @@ pub var shape = Shape.layer
 pub var spot: Spot? = none
 
 // The id of the pointer that's making a stroke. Until it lifts, any other finger is ignored.
-var painter: Int? = none
-pub live is_pressed = @painter is not none
-
-task end_old_stroke {
-  restart on classes.number
-
-  @painter = none
-}
+live painter = class_var<Int?>(none)
+pub live is_pressed = @painter.value is not none
 
 pub fn choose_material(chosen: Material) {
   @material = chosen
@@ -59,7 +53,7 @@ pub fn press(event: PointerEvent) {
   if event.button != 0 or is_ignored(event) { return }
   @spot = locate(event, stand_under(event))
   if inspecting.is_magnifying or not double_clicks.is_aimed(event) { return }
-  @painter = event.id
+  @painter.set(event.id)
   session.send(:begin_stroke)
   follow(event)
 }
@@ -77,7 +71,7 @@ pub fn follow(event: PointerEvent) {
 }
 
 pub fn release(event: PointerEvent) {
-  if not is_ignored(event) { @painter = none }
+  if not is_ignored(event) { @painter.set(none) }
 }
 
 // The keyboard's cursor stays, since scrolling to it may move the picture from under the mouse.
@@ -86,9 +80,12 @@ pub fn leave(event: PointerEvent) {
 }
 
 // Ends any stroke, and hides the brush.
-pub fn put_away() { (@spot, @painter) = (none, none) }
+pub fn put_away() {
+  @spot = none
+  @painter.set(none)
+}
 
-fn is_ignored(event: PointerEvent) -> Bool { @painter is some(id) and id != event.id }
+fn is_ignored(event: PointerEvent) -> Bool { @painter.value is some(id) and id != event.id }
 
 fn stand_under(event: PointerEvent) -> Stand {
   slot = event.x / max(event.width, 1.0) * F64(Stand.all.size)

@@ -1,40 +1,38 @@
 // Takes a result off the board, and offers to put it back.
 import ../rules/board { Entry, Removed }
-import ../saving/classes
+import ../saving/classes { class_var }
 import ../saving/saved_board
 
 // This tab's latest removal. `outcome` says what came of putting it back.
-data Removal { removed: Removed, class_number: Int, outcome: Text? = none }
+data Removal { removed: Removed, outcome: Text? = none }
 
-var latest: Removal? = none
+live latest = class_var<Removal?>(none)
 
 pub view RemoveButton(entry: Entry) {
   <button aria-label="Remove {entry.name}" on.click={remove(entry)}>"Remove"</button>
 }
 
 fn remove(entry: Entry) {
-  removed = saved_board.remove(classes.number, entry.design) else return
-  @latest = Removal { removed, class_number: classes.number }
+  removed = saved_board.remove(entry.design) else return
+  @latest.set(Removal { removed })
   Window.focus("removal")
 }
 
 fn put_back(removal: Removal) {
-  is_back = saved_board.put_back(removal.class_number, removal.removed) else return
+  is_back = saved_board.put_back(removal.removed) else return
   name = saved_board.current.name_of(removal.removed.entry.design) else panic("it's on the board")
   outcome = if is_back { "Back on the board as {name}" } else { "Already here as {name}" }
-  @latest = Removal { ..removal, outcome }
+  @latest.set(Removal { ..removal, outcome })
   Window.focus("removal")
 }
 
 // An offer outlasts the board's closing, but the word on one that's been taken doesn't.
 pub fn forget_outcome() {
-  if @latest?.outcome is not none { @latest = none }
+  if @latest.value?.outcome is not none { @latest.set(none) }
 }
 
 pub view RemovalNotice() {
-  removal = @latest else return
-
-  if removal.class_number != classes.number { return }
+  removal = @latest.value else return
 
   <div class="removal">
     <p id="removal" class="as-typed" tabindex="-1">

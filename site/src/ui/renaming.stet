@@ -3,7 +3,6 @@ import browser
 import widgets/dialog
 import ../rules/board { Entry }
 import ../rules/names { Refusal }
-import ../saving/classes
 import ../saving/saved_board
 
 pub view RenameDialog(entry: Entry, on.close) {
@@ -16,7 +15,7 @@ pub view RenameDialog(entry: Entry, on.close) {
       return
     }
 
-    saved_board.rename(classes.number, entry.design, name)
+    saved_board.rename(entry.design, name)
     on.close()
   }
 

@@ -5,7 +5,7 @@ import graphics
 import ../draw/scene { Scene }
 import ../rules/drift { ticks_per_second }
 import ../rules/lab { Command, Lab, Stand }
-import ../saving/classes
+import ../saving/classes { class_var }
 import ../saving/saved_board
 import ../saving/saved_tubes
 import ./inspecting
@@ -29,6 +29,9 @@ pub var is_fast = false
 pub var has_gpu: Bool? = none
 var is_gpu_new = false
 var screen: HTMLCanvasElement? = none
+
+// A new class takes this back, and then gets a lab of its own at the next frame.
+live has_lab = class_var(false)
 
 // These wait for the next frame.
 var commands: List<Command> = []
@@ -57,8 +60,9 @@ task find_gpu {
 
 // The lab is kept on the CPU, so it outlasts a lost GPU.
 task play {
-  var lab = Lab(designs: saved_tubes.designs()), class_number = classes.number, scene: Scene? = none
-  run(edit lab, class_number, head_start_seconds * ticks_per_second)
+  var lab = Lab(designs: saved_tubes.designs()), scene: Scene? = none
+  @has_lab.set(true)
+  run(edit lab, head_start_seconds * ticks_per_second)
 
   var last_frame = await Window.next_frame(), next_reading = 0.0, ticks_due = 0.25
   loop {
@@ -71,13 +75,14 @@ task play {
     ticks_due -= F64(ticks)
 
     // Any tab may have started a new class. What's waiting was meant for the old one's tubes.
-    if class_number != classes.number {
-      (lab, class_number, @commands, next_reading) = (Lab(), classes.number, [], now)
+    if not @has_lab.value {
+      (lab, @commands, next_reading) = (Lab(), [], now)
+      @has_lab.set(true)
     }
 
     given = replace(edit @commands, [])
-    if not given.is_empty() { obey(edit lab, class_number, given) }
-    run(edit lab, class_number, ticks)
+    if not given.is_empty() { obey(edit lab, given) }
+    run(edit lab, ticks)
     if now >= next_reading or not given.is_empty() {
       @readings = Stand.all.map(stand => Reading.of(stand, lab.trial(stand)))
       @is_demo = lab.demo is not none
@@ -102,18 +107,18 @@ task play {
 }
 
 // Only a person's designs are saved, or an idle tab's demo would replace them.
-fn obey(edit lab: Lab, class_number: Int, given: [Command]) {
+fn obey(edit lab: Lab, given: [Command]) {
   before = lab.designs()
   for command in given { lab.obey(command) }
-  saved_tubes.save_changes(class_number, before, lab.designs())
+  saved_tubes.save_changes(before, lab.designs())
 }
 
-fn run(edit lab: Lab, class_number: Int, ticks: Int) {
-  for _ in 0..ticks { tick(edit lab, class_number) }
+fn run(edit lab: Lab, ticks: Int) {
+  for _ in 0..ticks { tick(edit lab) }
 }
 
-fn tick(edit lab: Lab, class_number: Int) {
-  claim any Lab.tick(_) returned scores { saved_board.save_scores(class_number, scores) called }
+fn tick(edit lab: Lab) {
+  claim any Lab.tick(_) returned scores { saved_board.save_scores(scores) called }
 
-  saved_board.save_scores(class_number, lab.tick())
+  saved_board.save_scores(lab.tick())
 }
