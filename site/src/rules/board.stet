@@ -198,7 +198,7 @@ pub fn Board.accept_name(self, design: Design, typed: Str) -> Name {
   names.accept(typed, @names_besides(design))
 }
 
-// Another tab may have taken the name since it was accepted, or started a new class.
+// Since the name was accepted, another tab may have taken it, or removed the result.
 pub fn Board.rename(edit self, design: Design, name: Name) {
   // Only that design's name changes, and to the one that's given if it's free.
   claim @entries.size == old @entries.size

@@ -62,14 +62,18 @@ pub fn remove(design: Design) -> Removed? {
   change_board((edit it) => it.remove(design))
 }
 
-// Returns none if its class has ended, and false if its design has come back meanwhile.
-pub fn put_back(removed: Removed) -> Bool? {
+// What came of putting a result back, with the name that its design has on the board now.
+pub type PutBack = back(name: Text) | already_here(name: Text) | class_ended
+
+pub fn put_back(removed: Removed) -> PutBack {
   claim classes.has_ended returned true
     or any save_board(newest, after) returned _ { newest.board.entries.is_prefix_of(after.entries) }
 
   classes.catch_up()
-  if classes.has_ended() { return none }
-  change_board((edit it) => it.put_back(removed))
+  if classes.has_ended() { return :class_ended }
+  is_back = change_board((edit it) => it.put_back(removed))
+  name = @current.name_of(removed.entry.design) else panic("it's on the board")
+  if is_back { :back(name) } else { :already_here(name) }
 }
 
 // Codes belong to no class, so they go to a new one if that has started.

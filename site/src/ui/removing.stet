@@ -19,9 +19,12 @@ fn remove(entry: Entry) {
 }
 
 fn put_back(removal: Removal) {
-  is_back = saved_board.put_back(removal.removed) else return
-  name = saved_board.current.name_of(removal.removed.entry.design) else panic("it's on the board")
-  outcome = if is_back { "Back on the board as {name}" } else { "Already here as {name}" }
+  outcome = match saved_board.put_back(removal.removed) {
+    :back(name) => "Back on the board as {name}"
+    :already_here(name) => "Already here as {name}"
+    :class_ended => return
+  }
+
   @latest.set(Removal { ..removal, outcome })
   Window.focus("removal")
 }
