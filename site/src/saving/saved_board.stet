@@ -92,5 +92,8 @@ fn change_board<R: Owned, E>(change: pure fn(edit Board) -> R fails E) -> R fail
 
 // It's apart from change_board so that claims can speak of the board that's saved.
 fn save_board(newest: Ledger, after: Board) {
+  // Each change starts from the board that's saved.
+  proved require identical(newest, Ledger(old_list.as_board, shelf.texts_of(classes.number)))
+
   shelf.save(classes.number, newest.writes_for(after, Clock.now().ms()))
 }
