@@ -9,7 +9,7 @@ import unicode
 import ./bed { Design }
 import ./grid
 import ./names { Name }
-import ./pores { Material }
+import ./pores { Material, material_count }
 
 pub data NamedDesign { name: Name, design: Design }
 
@@ -19,7 +19,8 @@ const pair_count = (grid.cell_count - first_bed_cell) / 2
 const name_at = start.size + pair_count + 1
 const check_size = 8
 
-// One for each pair of materials. It leaves out those that look alike, such as O and 0.
+// One for each pair of materials, in their table's order. It leaves out those that look alike, such
+// as O and 0.
 const symbols = "ABCDEFGHJKLMNPQRSTUVWXYZabcdefghijkmnpqrstuvwxyz2"
 
 // Paint can't put a layer above the bed, so a code has no room for one.
@@ -91,12 +92,12 @@ fn symbol_for(left: Material, right: Material) -> u8 {
   claim materials_of(result) == some((left, right))
   claim result is 'A'..='Z' | 'a'..='z' | '0'..='9'
 
-  symbols[Int(left) * 7 + Int(right)]
+  symbols[Int(left) * material_count + Int(right)]
 }
 
 fn materials_of(symbol: u8) -> (Material, Material)? {
   both = try symbols.bytes.find(symbol)
-  (Material.all[both / 7], Material.all[both % 7])
+  (Material.all[both / material_count], Material.all[both % material_count])
 }
 
 fn check_of(body: [u8]) -> Text { codec.hex(crc.crc32(0, body).be_bytes()) }

@@ -1,6 +1,7 @@
 // The board as it's saved. A browser has no lock on its storage, so each result has a key to
 // itself, and a change writes no other result's. The keys are:
-// - "DESIGN", for a result's record. DESIGN has a digit for each cell.
+// - "DESIGN", for a result's record. DESIGN has a digit for each cell, which is its material's
+//   place in their table.
 // - "DESIGN/NAMED", for the name that it got because another window had just taken the one in its
 //   record. Any window may write that, and it only counts until the result is next named.
 // Earlier versions saved one list of all the results. That's still read, and keys overrule it.
@@ -8,7 +9,7 @@ import json { Json }
 import ./bed { Design }
 import ./board { Board, Entry }
 import ./names { Name }
-import ./pores { Material }
+import ./pores { Material, material_count }
 
 // `reached` and `named` say when it reached the board and got its name, in milliseconds.
 data Record {
@@ -134,6 +135,6 @@ fn key_of_name(key: Str, named: Int) -> Text {
 }
 
 fn design_in(key: Str) -> Design? {
-  if not key.bytes.all(digit => digit is '0'..='6') { return none }
+  if not key.bytes.all(digit => '0' <= digit < '0' + material_count) { return none }
   Design.of(key.bytes.map(digit => Material.all[digit - '0']))
 }

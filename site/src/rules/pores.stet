@@ -6,6 +6,9 @@ pub type Micrometers = Int where 0 <= it <= 1200
 
 // `grip` is how readily a passing speck sticks to it. Open water has a pore size too, which is that
 // of the loosest crust that can build up in it.
+//
+// Saved classes (ledger.stet) and codes (codes.stet) give each material by its place in this table,
+// so don't reorder it. Codes also go by how many there are, so a new one needs a new code format.
 pub table Material | label: Str | clean_pore: Micrometers | grip: F64 {
   gravel           | "Gravel"   | 900                     | 0.45
   grit             | "Grit"     | 500                     | 0.6
@@ -17,6 +20,8 @@ pub table Material | label: Str | clean_pore: Micrometers | grip: F64 {
 }
 
 pub Material is Json
+
+pub const material_count = Material.all.size
 
 // The bulk of specks that would fill a cell.
 pub const capacity = 100

@@ -21,3 +21,7 @@ test "a speck fits a pore of exactly its own size" {
   expect Cell { material: :grit, load: 40 }.pore() == 300
   expect admitted(:grit, 40).has(:coarse)
 }
+
+test "the materials are in the order that saved classes and codes depend on" {
+  expect Material.all == [:gravel, :grit, :sand, :charcoal, :cloth, :clay, :water]
+}
