@@ -1,7 +1,4 @@
-// Runs the lab, and draws it on each frame.
-import browser
-import gpu
-import graphics
+// Runs the lab frame by frame, with the commands that the controls send it.
 import ../draw/scene { Scene }
 import ../rules/drift { ticks_per_second }
 import ../rules/lab { Command, Lab, Stand }
@@ -9,7 +6,9 @@ import ../saving/classes { class_var }
 import ../saving/saved_board
 import ../saving/saved_tubes
 import ./inspecting
+import ./pace { Pace }
 import ./reading { Reading }
+import ./screen
 
 const fast_speed = 4.0
 
@@ -26,9 +25,9 @@ pub var can_undo = false
 pub var can_redo = false
 pub var is_paused = false
 pub var is_fast = false
-pub var has_gpu: Bool? = none
-var is_gpu_new = false
-var screen: HTMLCanvasElement? = none
+
+// When the figures are next published, or none if a change has to show at once.
+var next_reading: F64? = none
 
 // A new class takes this back, and then gets a lab of its own at the next frame.
 live has_lab = class_var(false)
@@ -42,21 +41,6 @@ live speed = if @is_paused { 0.0 } else if @is_fast { fast_speed } else { 1.0 }
 pub fn send(command: Command) { @commands.push(command) }
 pub fn toggle_pause() { @is_paused = not @is_paused }
 pub fn toggle_fast() { @is_fast = not @is_fast }
-pub fn draw_on(canvas: HTMLCanvasElement) { @screen = canvas }
-
-// A browser may take its GPU away, as after a long sleep, and then have none for a while.
-task find_gpu {
-  loop {
-    @has_gpu = await gpu.start()
-    if @has_gpu == true {
-      @is_gpu_new = true
-      await gpu.lost()
-      @has_gpu = none
-    }
-
-    await sleep(2s)
-  }
-}
 
 // The lab is kept on the CPU, so it outlasts a lost GPU.
 task play {
@@ -64,53 +48,31 @@ task play {
   @has_lab.set(true)
   run(edit lab, head_start_seconds * ticks_per_second)
 
-  var last_frame = await Window.next_frame(), next_reading = 0.0, ticks_due = 0.25
+  var pace = Pace(await Window.next_frame())
   loop {
     now = await Window.next_frame()
-
-    // A hidden tab gets no frames, so the gap is limited.
-    ticks_due += min(now - last_frame, 100.0) / 1000.0 * ticks_per_second * @speed
-    last_frame = now
-    ticks = ticks_due.to_int_clamped()
-    ticks_due -= F64(ticks)
-
-    // Any tab may have started a new class. What's waiting was meant for the old one's tubes.
-    if not @has_lab.value {
-      (lab, @commands, next_reading) = (Lab(), [], now)
-      @has_lab.set(true)
-    }
-
-    given = replace(edit @commands, [])
-    if not given.is_empty() { obey(edit lab, given) }
+    ticks = pace.ticks_for_frame(now, @speed)
+    if not @has_lab.value { start_afresh(edit lab) }
+    obey_commands(edit lab)
     run(edit lab, ticks)
-    if now >= next_reading or not given.is_empty() {
-      @readings = Stand.all.map(stand => Reading.of(stand, lab.trial(stand)))
-      @is_demo = lab.demo is not none
-      (@can_undo, @can_redo) = (lab.history.can_undo(), lab.history.can_redo())
-      @caption = inspecting.caption_for(lab)
-      next_reading = now + ms_between_readings
-    }
-
-    if @has_gpu != true { continue }
-    if replace(edit @is_gpu_new, false) { scene = Scene(lab) }
-    if @screen is some(canvas) and edit scene is some(picture) {
-      graphics.resize_to_display(canvas)
-      picture.draw(
-        canvas,
-        lab,
-        F64(ticks) / ticks_per_second,
-        inspecting.held_lens,
-        inspecting.is_xray,
-      )
-    }
+    publish_if_due(lab, now)
+    screen.draw(edit scene, lab, F64(ticks) / ticks_per_second)
   }
 }
 
+// Any commands that are waiting were meant for the old class's tubes.
+fn start_afresh(edit lab: Lab) {
+  (lab, @commands, @next_reading) = (Lab(), [], none)
+  @has_lab.set(true)
+}
+
 // Only a person's designs are saved, or an idle tab's demo would replace them.
-fn obey(edit lab: Lab, given: [Command]) {
+fn obey_commands(edit lab: Lab) {
+  if @commands.is_empty() { return }
   before = lab.designs()
-  for command in given { lab.obey(command) }
+  for command in replace(edit @commands, []) { lab.obey(command) }
   saved_tubes.save_changes(before, lab.designs())
+  @next_reading = none
 }
 
 fn run(edit lab: Lab, ticks: Int) {
@@ -121,4 +83,13 @@ fn tick(edit lab: Lab) {
   claim any Lab.tick(_) returned scores { saved_board.save_scores(scores) called }
 
   saved_board.save_scores(lab.tick())
+}
+
+fn publish_if_due(lab: Lab, now: F64) {
+  if @next_reading is some(due) and now < due { return }
+  @readings = Stand.all.map(stand => Reading.of(stand, lab.trial(stand)))
+  @is_demo = lab.demo is not none
+  (@can_undo, @can_redo) = (lab.history.can_undo(), lab.history.can_redo())
+  @caption = inspecting.caption_for(lab)
+  @next_reading = now + ms_between_readings
 }

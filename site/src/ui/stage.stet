@@ -7,6 +7,7 @@ import ./inspecting
 import ./keys
 import ./painting
 import ./reading { Reading }
+import ./screen
 import ./session
 
 pub view Stage() {
@@ -16,7 +17,7 @@ pub view Stage() {
       tabindex="0"
       aria-describedby="keys-hint"
       aria-label="Muddy water runs through three glass tubes, whose layers trap its colored specks."
-      on.mount={session.draw_on(element)}
+      on.mount={screen.draw_on(element)}
       on.pointerdown={painting.press(event)}
       on.pointermove={painting.follow(event)}
       on.pointerup={painting.release(event)}
@@ -48,7 +49,7 @@ pub view Stage() {
         "The arrow keys move, Enter paints, and Shift with an arrow draws a line."
       </p>
     </div>
-    if session.has_gpu == false {
+    if screen.has_gpu == false {
       <p class="no-gpu alert">"This page needs WebGPU to show the filters."</p>
     }
   </tabs.Panel>
