@@ -1,12 +1,11 @@
 // The page. rules/ has the world, draw/ has its shaders, ui/ has the controls round them, and
 // saving/ keeps the class's work in the browser.
 import widgets/dialog
-import widgets/tabs
 import widgets/toasts
 import widgets/tooltips
 import ./rules/board { Board }
 import ./rules/inbox
-import ./rules/lab { Lab, Stand }
+import ./rules/lab { Lab }
 import ./saving/classes
 import ./saving/old_list
 import ./saving/saved_board
@@ -19,12 +18,12 @@ import ./ui/chart { Chart }
 import ./ui/controls { Controls }
 import ./ui/double_clicks
 import ./ui/inspecting { Instruments }
-import ./ui/keys
 import ./ui/new_class
 import ./ui/palette { Palette }
 import ./ui/removing
 import ./ui/score_list { ScoreList }
 import ./ui/session
+import ./ui/shown_tube { TubeTabs }
 import ./ui/stage { Stage }
 
 // The class's work is only erased once someone has agreed to that.
@@ -56,7 +55,10 @@ claim before saved_board.save_board(_, _) { classes.catch_up called }
 
 view Page() {
   // A phone only has room for one filter at a time.
-  <main class="dark showing-{keys.stand.name}" on.pointerup={double_clicks.note_release(event)}>
+  <main
+    class="dark showing-{shown_tube.stand.name}"
+    on.pointerup={double_clicks.note_release(event)}
+  >
     <header class="top">
       <hgroup>
         <h1>"The Filter That Clogs"</h1>
@@ -65,16 +67,7 @@ view Page() {
       <BoardButton/>
       <Controls/>
     </header>
-    <tabs.Tabs
-      id="filters"
-      class="filter-tabs"
-      aria-label="Filter to show"
-      items={Stand.all}
-      selected={keys.stand}
-      on.select={keys.show(value)}
-    >
-      view label(stand) { "Show {stand.letter}" }
-    </tabs.Tabs>
+    <TubeTabs/>
     <Stage/>
     <div class="cards">
       for reading in session.readings { <Card reading={reading}/> }
