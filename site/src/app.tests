@@ -1,5 +1,5 @@
 import test_tabs { css, role, wait }
-import ./looking {
+import ./test_helpers/pixels {
   average, color_at, colors_across, is_amber, is_blue, is_coral, is_violet, on_canvas, open_lab,
   skip, take_picture,
 }

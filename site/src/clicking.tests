@@ -1,11 +1,11 @@
 // Tests that the rest of a double click doesn't paint the tube that the first click uncovers.
 import random
 import test_tabs { BoundingBox, BrowserTab, css, role, wait }
-import ./classes { expect_fresh_bench, first_designs, open_board, open_class, standings }
-import ./looking { on_canvas }
 import ./rules/designs { Preset }
 import ./rules/lab { Stand }
-import ./using { design_names, materials_at }
+import ./test_helpers/bench { design_names, expect_fresh_bench, first_designs, materials_at }
+import ./test_helpers/pixels { on_canvas }
+import ./test_helpers/results { open_board, open_class, standings }
 
 with test_tabs
 

@@ -1,11 +1,11 @@
 // Tests of taking a design to another computer.
 import test_tabs { BrowserTab, css, wait }
-import ./classes {
-  add_designs, bench, close_board, open_board, open_class, reload, rename, saved_score, standings,
-}
 import ./rules/designs { Preset }
-import ./rules/samples { all_of, code_of, sand_maze, sealed_sand, three_layers, two_layers }
-import ./using { design_names }
+import ./test_helpers/bench { bench_state, design_names }
+import ./test_helpers/results {
+  add_designs, close_board, open_board, open_class, reload, rename, saved_score, standings,
+}
+import ./test_helpers/samples { all_of, code_of, sand_maze, sealed_sand, three_layers, two_layers }
 
 with test_tabs
 
@@ -78,7 +78,7 @@ test "a code from another browser is tested while paused, and then goes in a tub
   group.close()
 
   tab = open_class([])
-  before = bench(tab)
+  before = bench_state(tab)
   open_board(tab)
   expect add_designs(tab, [code]) == ["Line 1: Added as Otters"]
   expect standings(tab) == ["Otters Testing…"] and tab.texts(css(".to-test")) == ["1 to test"]
@@ -86,7 +86,7 @@ test "a code from another browser is tested while paused, and then goes in a tub
   wait(1s)
   expect standings(tab) == ["1. Otters 560 / 26"] and tab.count(css(".to-test")) == 0
   close_board(tab)
-  expect bench(tab) == before and tab.attribute("Run by itself", "aria-pressed") == "true"
+  expect bench_state(tab) == before and tab.attribute("Run by itself", "aria-pressed") == "true"
 
   open_board(tab)
   tab.click("Put Otters in tube C")

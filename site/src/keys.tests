@@ -1,12 +1,12 @@
 // Tests of painting and looking with only a keyboard.
 import random
 import test_tabs { BrowserTab, css, wait }
-import ./classes { open_class }
 import ./rules/brush { Place, Shape }
 import ./rules/grid
 import ./rules/lab { Stand }
 import ./rules/pores { Material }
-import ./using { design_names, materials_at, open_page, paint_at }
+import ./test_helpers/bench { design_names, materials_at, open_page, paint_at }
+import ./test_helpers/results { open_class }
 
 with test_tabs
 

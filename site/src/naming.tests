@@ -1,10 +1,12 @@
 // Tests of naming a result.
 import test_tabs { BrowserTab, css, wait }
-import ./classes { close_board, open_board, open_class, reload, rename, saved_score, standings }
 import ./rules/designs { Preset }
-import ./rules/samples { all_of, three_layers }
-import ./looking { on_canvas }
-import ./using { design_names }
+import ./test_helpers/bench { design_names }
+import ./test_helpers/pixels { on_canvas }
+import ./test_helpers/results {
+  close_board, open_board, open_class, reload, rename, saved_score, standings,
+}
+import ./test_helpers/samples { all_of, three_layers }
 
 with test_tabs
 

@@ -1,9 +1,9 @@
 // Tests of a window that only has room for one tube.
 import random
 import test_tabs { BrowserTab, css, wait }
-import ./classes { open_class }
 import ./rules/lab { Stand }
-import ./using { paint_at, point_at }
+import ./test_helpers/bench { paint_at, point_at }
+import ./test_helpers/results { open_class }
 
 with test_tabs
 

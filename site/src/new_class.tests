@@ -1,13 +1,15 @@
 // Tests of what "New class" does to its own tab and to the others.
 import test_tabs { BrowserTab, becomes_true, css, wait }
-import ./classes {
-  add_designs, close_board, expect_fresh_bench, first_designs, herons, open_board, open_class,
-  otters, reload, rename, saved_score, standings,
-}
 import ./rules/lab { Stand }
-import ./rules/samples { code_of, sealed }
-import ./using { counts, design_names, paint_at, point_at }
-import ./windows { Windows }
+import ./test_helpers/bench {
+  counts, design_names, expect_fresh_bench, first_designs, paint_at, point_at,
+}
+import ./test_helpers/results {
+  add_designs, close_board, herons, open_board, open_class, otters, reload, rename, saved_score,
+  standings,
+}
+import ./test_helpers/samples { code_of, sealed }
+import ./test_helpers/windows { Windows }
 
 with test_tabs
 

@@ -1,7 +1,7 @@
 // Tests of the page's controls and words, which need no GPU.
 import test_tabs { css, open_blank_tab, wait }
-import ./using { choose, counts, materials_at, open_page, paint_at, point_at }
 import ./rules/lab { Stand }
+import ./test_helpers/bench { choose, counts, materials_at, open_page, paint_at, point_at }
 
 with test_tabs
 

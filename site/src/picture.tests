@@ -1,16 +1,16 @@
 // Compares the picture with what the rules say is there, cell by cell and speck by speck.
 import test_tabs { BrowserTab, TestColor, css, role, wait }
-import ./looking {
-  average, color_at, colors_across, is_amber, is_blue, is_coral, is_violet, on_canvas, open_lab,
-  skip, take_picture,
-}
 import ./rules/bed { Bed }
 import ./rules/designs { Preset }
 import ./rules/grid { CellId }
 import ./rules/lab { Stand }
 import ./rules/specks { Grade, Speck }
 import ./rules/trial { Trial }
-import ./using { choose, paint_at, point_at }
+import ./test_helpers/bench { choose, paint_at, point_at }
+import ./test_helpers/pixels {
+  average, color_at, colors_across, is_amber, is_blue, is_coral, is_violet, on_canvas, open_lab,
+  skip, take_picture,
+}
 
 with test_tabs
 

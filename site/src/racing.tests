@@ -1,14 +1,14 @@
 // Tests of changes that two windows make to the board at the same moment.
 import random
 import test_tabs { BrowserTab, css, wait }
-import ./classes {
+import ./rules/bed { Design }
+import ./test_helpers/bench { choose }
+import ./test_helpers/results {
   add_designs, close_board, herons, moles, open_board, otters, reload, rename, saved_score,
   standings, standings_after_reload,
 }
-import ./rules/bed { Design }
-import ./rules/samples { code_of, sealed }
-import ./using { choose }
-import ./windows { Windows }
+import ./test_helpers/samples { code_of, sealed }
+import ./test_helpers/windows { Windows }
 
 with test_tabs
 

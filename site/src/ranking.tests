@@ -1,10 +1,10 @@
 // Tests of what the board shows, and of putting a result in a tube.
 import test_tabs { css, wait }
-import ./classes { close_board, open_board, open_class, saved_score, standings }
 import ./rules/designs { Preset }
 import ./rules/lab { Stand }
-import ./rules/samples { all_of, bed_of, three_layers, two_layers }
-import ./using { design_names, materials_at }
+import ./test_helpers/bench { design_names, materials_at }
+import ./test_helpers/results { close_board, open_board, open_class, saved_score, standings }
+import ./test_helpers/samples { all_of, bed_of, three_layers, two_layers }
 
 with test_tabs
 

@@ -1,8 +1,10 @@
 // Tests that a class's work outlasts the page.
 import test_tabs { BrowserTab, css, open_blank_tab, wait }
-import ./classes { first_designs, open_board, open_class, reload, standings }
 import ./rules/lab { Stand }
-import ./using { choose, design_names, let_demo_move_on, materials_at, open_page, paint_at }
+import ./test_helpers/bench {
+  choose, design_names, first_designs, let_demo_move_on, materials_at, open_page, paint_at,
+}
+import ./test_helpers/results { open_board, open_class, reload, standings }
 
 with test_tabs
 

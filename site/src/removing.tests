@@ -1,12 +1,12 @@
 // Tests of taking a result off the board, and of putting it back.
 import test_tabs { BrowserTab, css, wait }
-import ./classes {
-  add_designs, bench, close_board, herons, moles, open_board, open_class, otters, rename,
-  saved_score, standings, standings_after_reload,
-}
 import ./rules/designs { Preset }
-import ./rules/samples { all_of, code_of, sand_maze, three_layers, two_layers }
-import ./using { choose, counts, design_names }
+import ./test_helpers/bench { bench_state, choose, counts, design_names }
+import ./test_helpers/results {
+  add_designs, close_board, herons, moles, open_board, open_class, otters, rename, saved_score,
+  standings, standings_after_reload,
+}
+import ./test_helpers/samples { all_of, code_of, sand_maze, three_layers, two_layers }
 
 with test_tabs
 
@@ -35,7 +35,7 @@ test "a ready-made design is removed, the places close up, and the bench is left
   set_time_limit(3m)
   tab = open_class(six_scores())
   if each(false, true) { choose(tab, "C", "Zigzag") }
-  before = bench(tab)
+  before = bench_state(tab)
   open_board(tab)
   tab.click("Remove Coarse to fine")
   five: List<Text> = [
@@ -45,7 +45,7 @@ test "a ready-made design is removed, the places close up, and the bench is left
   expect standings(tab) == five and notice(tab) == ["Removed Coarse to fine", "Put back"]
   close_board(tab)
   expect listed(tab) == ["Otters", "Pleated cloth", "Fine to coarse", "Herons", "Moles"]
-  expect bench(tab) == before and design_names(tab)[1] == "Coarse to fine"
+  expect bench_state(tab) == before and design_names(tab)[1] == "Coarse to fine"
   expect standings_after_reload(tab) == five and notice(tab) == []
 }
 

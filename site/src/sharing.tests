@@ -1,12 +1,12 @@
 // Tests of the board that's saved, which tabs and tubes all change.
 import test_tabs { BrowserTab, css, wait }
-import ./classes {
+import ./test_helpers/bench { design_names }
+import ./test_helpers/results {
   add_designs, close_board, herons, moles, open_board, open_class, otters, rename, saved_score,
   standings, standings_after_reload,
 }
-import ./rules/samples { all_of, bed_of, code_of, sealed_sand, three_layers, two_layers }
-import ./using { design_names }
-import ./windows { Windows }
+import ./test_helpers/samples { all_of, bed_of, code_of, sealed_sand, three_layers, two_layers }
+import ./test_helpers/windows { Windows }
 
 with test_tabs
 

@@ -1,8 +1,8 @@
 // Tests of painting with a finger.
 import test_tabs { BrowserTab, css, wait }
-import ./looking { on_canvas }
 import ./rules/lab { Stand }
-import ./using { materials_at, open_page }
+import ./test_helpers/bench { materials_at, open_page }
+import ./test_helpers/pixels { on_canvas }
 
 with test_tabs
 

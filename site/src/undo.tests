@@ -1,9 +1,9 @@
 // Tests of taking a change back.
 import random
 import test_tabs { wait }
-import ./classes { open_class }
 import ./rules/designs { Preset }
-import ./using { choose, counts, design_names, let_demo_move_on, open_page, paint_at }
+import ./test_helpers/bench { choose, counts, design_names, let_demo_move_on, open_page, paint_at }
+import ./test_helpers/results { open_class }
 
 with test_tabs
 

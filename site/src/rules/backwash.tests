@@ -1,11 +1,11 @@
 import random
+import ../test_helpers/samples { bed_of }
 import ./bed { Design }
 import ./designs { Preset }
 import ./drift { ticks_per_second }
 import ./filter { Filter }
 import ./flow { Valve }
 import ./pores { Material }
-import ./samples { bed_of }
 import ./specks { Tally }
 import ./trial { Trial }
 

@@ -1,5 +1,5 @@
+import ../test_helpers/samples { all_of, three_layers, two_layers }
 import ./designs { Preset }
-import ./samples { all_of, three_layers, two_layers }
 import ./trial { made_up_score }
 
 fn lines(board: Board) -> List<Text> {

@@ -1,5 +1,5 @@
 import random
-import ./samples { all_of, bed_of, three_layers }
+import ../test_helpers/samples { all_of, bed_of, three_layers }
 
 const alphabet = "ABCDEFGHIJKLMNOPQRSTUVWXYZabcdefghijklmnopqrstuvwxyz0123456789-"
 

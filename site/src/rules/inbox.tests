@@ -1,8 +1,8 @@
 import random
+import ../test_helpers/samples { all_of, code_of, three_layers, two_layers }
 import ./designs { Preset }
 import ./names
 import ./pores { Material }
-import ./samples { all_of, code_of, three_layers, two_layers }
 
 fn paste(edit board: Board, lines: [Text]) -> List<Text> {
   hand_in(edit board, lines.join("\n")).map(it => "{it.line}: {describe(it.outcome)}")

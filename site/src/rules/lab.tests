@@ -1,6 +1,6 @@
 import random
+import ../test_helpers/samples { bed_of }
 import ./designs { Preset, preset_of }
-import ./samples { bed_of }
 
 // Returns the scores that were given meanwhile.
 fn run(edit lab: Lab, seconds: Int) -> ignorable List<Score> {

@@ -1,6 +1,6 @@
+import ../test_helpers/samples { all_of, three_layers, two_layers }
 import ./board { Removed }
 import ./designs { Preset }
-import ./samples { all_of, three_layers, two_layers }
 import ./trial { made_up_score }
 
 type Which = Int where 0 <= it < 4

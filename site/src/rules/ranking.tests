@@ -1,4 +1,4 @@
-import ./samples { two_layers }
+import ../test_helpers/samples { two_layers }
 
 fn places_of(results: [(Str, Int?)]) -> List<(Text, Int?)> {
   entries = results.map(((name, clear_ml)) => Entry {

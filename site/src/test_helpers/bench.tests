@@ -1,7 +1,7 @@
-// Helpers for the tests that work the page's controls.
+// Helpers for the tests that work the bench, with its tubes, their cards and their controls.
 import test_tabs { BrowserTab, css, open_blank_tab, role, wait }
-import ./looking { on_canvas }
-import ./rules/lab { Stand }
+import ../rules/lab { Stand }
+import ./pixels { on_canvas }
 
 pub fn open_page() -> BrowserTab {
   tab = open_blank_tab()
@@ -60,4 +60,19 @@ pub fn materials_at(tab: BrowserTab, places: [(Stand, Int, Int)]) -> List<Text> 
 
   tab.click("Magnifier")
   materials
+}
+
+// All that testing and removing have to leave alone.
+pub fn bench_state(tab: BrowserTab) -> List<Text> {
+  tab.texts(css(".filter-card, .chalk text"))
+    + ["a", "b", "c"].filter_map(stand => tab.attribute(css("polyline.stand-{stand}"), "points"))
+    + ["Run by itself", "Pause"].filter_map(button => tab.attribute(button, "aria-pressed"))
+    + ["Undo", "Redo"].map(button => "{tab.is_disabled(button)}")
+}
+
+pub const first_designs: List<Text> = ["Fine to coarse", "Coarse to fine", "Pleated cloth"]
+
+pub fn expect_fresh_bench(tab: BrowserTab) {
+  expect design_names(tab) == first_designs and tab.is_disabled("Undo") and tab.is_disabled("Redo")
+  expect tab.attribute("Run by itself", "aria-pressed") == "true"
 }

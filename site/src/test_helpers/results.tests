@@ -1,8 +1,7 @@
 // Helpers for the tests of the board.
 import test_tabs { BrowserTab, css, open_blank_tab, wait }
-import ./rules/bed { Design }
-import ./rules/samples { all_of, three_layers, two_layers }
-import ./using { design_names }
+import ../rules/bed { Design }
+import ./samples { all_of, three_layers, two_layers }
 
 // A result as the page has saved it since before it had a board.
 pub fn saved_score(name: Str, design: Design, clear_ml: Int, percent_used: Int) -> Text {
@@ -67,19 +66,4 @@ pub fn add_designs(tab: BrowserTab, lines: [Text]) -> ignorable List<Text> {
   tab.paste("Codes, one on each line", lines.join("\n"))
   tab.click("Add")
   tab.texts(css(".reports li"))
-}
-
-// All that testing and removing have to leave alone.
-pub fn bench(tab: BrowserTab) -> List<Text> {
-  tab.texts(css(".filter-card, .chalk text"))
-    + ["a", "b", "c"].filter_map(stand => tab.attribute(css("polyline.stand-{stand}"), "points"))
-    + ["Run by itself", "Pause"].filter_map(button => tab.attribute(button, "aria-pressed"))
-    + ["Undo", "Redo"].map(button => "{tab.is_disabled(button)}")
-}
-
-pub const first_designs: List<Text> = ["Fine to coarse", "Coarse to fine", "Pleated cloth"]
-
-pub fn expect_fresh_bench(tab: BrowserTab) {
-  expect design_names(tab) == first_designs and tab.is_disabled("Undo") and tab.is_disabled("Redo")
-  expect tab.attribute("Run by itself", "aria-pressed") == "true"
 }

@@ -1,6 +1,6 @@
 // Helpers for the tests that look at the picture.
 import test_tabs { BrowserTab, TestColor, css, open_blank_tab, wait }
-import ./rules/lab { Stand }
+import ../rules/lab { Stand }
 
 // Drawing in software is slow, so it stays off until a test asks for a picture.
 pub fn open_lab(width: Int = 1200, height: Int = 800) -> BrowserTab {

@@ -1,8 +1,8 @@
 // Designs for the tests to use. Bed rows count from 0 at the top of the bed.
-import ./bed { Design }
-import ./codes { NamedDesign }
-import ./grid
-import ./pores { Material }
+import ../rules/bed { Design }
+import ../rules/codes { NamedDesign }
+import ../rules/grid
+import ../rules/pores { Material }
 
 pub fn bed_of(material_at: fn(Int, Int) -> Material) -> Design {
   var design = List.filled(grid.cell_count, Material.water)
