@@ -1,17 +1,18 @@
-import test_tabs { css, role, wait }
+import test_tabs { css, wait }
+import ./test_helpers/bench { choose }
+import ./test_helpers/opening { open_with_gpu }
 import ./test_helpers/pixels {
-  average, color_at, colors_across, is_amber, is_blue, is_coral, is_violet, on_canvas, open_lab,
-  skip, take_picture,
+  average, color_at, colors_across, is_amber, is_blue, is_coral, is_violet, on_canvas, skip,
+  take_picture,
 }
 
 with test_tabs
 
 test "each layer is drawn in its place, under the water and over the bench" {
   set_time_limit(20m)
-  tab = open_lab()
+  tab = open_with_gpu()
   wait(300ms)
-  tab.click("Design of filter C")
-  tab.click(role(:option, "Empty tube"))
+  choose(tab, "C", "Empty tube")
   take_picture(tab)
   [cloth, charcoal, sand, grit, gravel] = [14.5, 17.0, 21.5, 26.5, 32.5].map(
     y => average(colors_across(tab, :a, y))
@@ -28,7 +29,7 @@ test "each layer is drawn in its place, under the water and over the bench" {
 
 test "trapped specks sort into bands of amber, coral and violet, even if the GPU is lost meanwhile" {
   set_time_limit(20m)
-  tab = open_lab()
+  tab = open_with_gpu()
   skip(tab, 20s)
   tab.lose_gpu(missing_for: 1s)
   wait(5s)
@@ -41,7 +42,7 @@ test "trapped specks sort into bands of amber, coral and violet, even if the GPU
 
 test "the tank drains, and the clear beaker fills" {
   set_time_limit(20m)
-  tab = open_lab()
+  tab = open_with_gpu()
   take_picture(tab)
   (full, dry) = (average(colors_across(tab, :b, -6.4)), color_at(tab, :b, 4.0, 47.6))
   expect full.r > full.b + 20 and dry.b < 80
@@ -54,7 +55,7 @@ test "the tank drains, and the clear beaker fills" {
 
 test "mud clouds the water, and a crust that seals is darkened" {
   set_time_limit(20m)
-  tab = open_lab()
+  tab = open_with_gpu()
   skip(tab, 50s)
   for _ in 0..4 { take_picture(tab) }
   expect not is_blue(average(colors_across(tab, :b, 4.0)))
@@ -64,7 +65,7 @@ test "mud clouds the water, and a crust that seals is darkened" {
 
 test "a backwash fills the open water with plumes" {
   set_time_limit(20m)
-  tab = open_lab()
+  tab = open_with_gpu()
   skip(tab, 24s)
   take_picture(tab)
   before = average(colors_across(tab, :b, 9.0))
@@ -77,7 +78,7 @@ test "a backwash fills the open water with plumes" {
 
 test "a stroke of clay is drawn where it's painted, stops the water, and can be undone" {
   set_time_limit(20m)
-  tab = open_lab()
+  tab = open_with_gpu()
   wait(300ms)
   tab.click("Clay")
   ((x, top), (_, bottom)) = (on_canvas(tab, :b, 5.0, 20.5), on_canvas(tab, :b, 5.0, 22.5))
@@ -102,7 +103,7 @@ test "a stroke of clay is drawn where it's painted, stops the water, and can be 
 
 test "the magnifier enlarges what it's over and describes it, and doesn't paint" {
   set_time_limit(20m)
-  tab = open_lab()
+  tab = open_with_gpu()
   tab.click("Pause")
   tab.click("New trial")
   tab.click("Magnifier")
@@ -118,7 +119,7 @@ test "the magnifier enlarges what it's over and describes it, and doesn't paint"
 
 test "the X-ray colors each layer by what fits through it, and shows streamlines" {
   set_time_limit(20m)
-  tab = open_lab()
+  tab = open_with_gpu()
   tab.click("X-ray")
   take_picture(tab)
   expect tab.texts(css(".legend span")) == ["300 µm", "120 µm", "40 µm"]

@@ -4,8 +4,9 @@ import test_tabs { BoundingBox, BrowserTab, css, role, wait }
 import ./rules/designs { Preset }
 import ./rules/lab { Stand }
 import ./test_helpers/bench { design_names, expect_fresh_bench, first_designs, materials_at }
+import ./test_helpers/opening { open_class }
 import ./test_helpers/pixels { on_canvas }
-import ./test_helpers/results { open_board, open_class, standings }
+import ./test_helpers/results { open_board, standings }
 
 with test_tabs
 

@@ -2,10 +2,11 @@
 import test_tabs { BrowserTab, css, wait }
 import ./rules/designs { Preset }
 import ./test_helpers/bench { bench_state, design_names }
+import ./test_helpers/opening { open_class, reload }
 import ./test_helpers/results {
-  add_designs, close_board, open_board, open_class, reload, rename, saved_score, standings,
+  add_designs, close_board, open_board, rename, saved_score, standings,
 }
-import ./test_helpers/samples { all_of, code_of, sand_maze, sealed_sand, three_layers, two_layers }
+import ./test_helpers/samples { all_of, code_of, maze_of, sealed_sand, three_layers, two_layers }
 
 with test_tabs
 
@@ -129,7 +130,7 @@ test "added designs wait at the bottom, and take their places once they're teste
 fn add_maze_and_seal() -> BrowserTab {
   tab = open_class([])
   open_board(tab)
-  add_designs(tab, [code_of("Maze", sand_maze()), code_of("Seal", sealed_sand())])
+  add_designs(tab, [code_of("Maze", maze_of(:sand)), code_of("Seal", sealed_sand())])
   expect standings(tab) == ["Maze Testing…", "Seal Testing…"]
   tab
 }

@@ -5,19 +5,14 @@ import ./rules/brush { Place, Shape }
 import ./rules/grid
 import ./rules/lab { Stand }
 import ./rules/pores { Material }
-import ./test_helpers/bench { design_names, materials_at, open_page, paint_at }
-import ./test_helpers/results { open_class }
+import ./test_helpers/bench { design_names, materials_at, paint_at, tab_to }
+import ./test_helpers/opening { open_class, open_page }
 
 with test_tabs
 
-// Presses Tab until the picture has the focus.
 fn tab_to_picture(tab: BrowserTab) {
   tab.focus("Run by itself")
-  for _ in 0..3 {
-    if not tab.is_focused(css("canvas")) { tab.press("tab") }
-  }
-
-  expect tab.is_focused(css("canvas"))
+  tab_to(tab, css("canvas"), most_presses: 3)
 }
 
 fn caption_after(tab: BrowserTab, keys: [Str]) -> Text {

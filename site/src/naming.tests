@@ -2,10 +2,9 @@
 import test_tabs { BrowserTab, css, wait }
 import ./rules/designs { Preset }
 import ./test_helpers/bench { design_names }
+import ./test_helpers/opening { open_class, reload }
 import ./test_helpers/pixels { on_canvas }
-import ./test_helpers/results {
-  close_board, open_board, open_class, reload, rename, saved_score, standings,
-}
+import ./test_helpers/results { close_board, open_board, rename, saved_score, standings }
 import ./test_helpers/samples { all_of, three_layers }
 
 with test_tabs

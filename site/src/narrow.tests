@@ -3,7 +3,7 @@ import random
 import test_tabs { BrowserTab, css, wait }
 import ./rules/lab { Stand }
 import ./test_helpers/bench { paint_at, point_at }
-import ./test_helpers/results { open_class }
+import ./test_helpers/opening { open_class }
 
 with test_tabs
 

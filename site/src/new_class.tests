@@ -4,9 +4,9 @@ import ./rules/lab { Stand }
 import ./test_helpers/bench {
   counts, design_names, expect_fresh_bench, first_designs, paint_at, point_at,
 }
+import ./test_helpers/opening { open_class, reload }
 import ./test_helpers/results {
-  add_designs, close_board, herons, open_board, open_class, otters, reload, rename, saved_score,
-  standings,
+  add_designs, close_board, herons, open_board, otters, rename, saved_score, standings,
 }
 import ./test_helpers/samples { code_of, sealed }
 import ./test_helpers/windows { Windows }

@@ -1,7 +1,9 @@
 // Tests of the page's controls and words, which need no GPU.
 import test_tabs { css, open_blank_tab, wait }
 import ./rules/lab { Stand }
-import ./test_helpers/bench { choose, counts, materials_at, open_page, paint_at, point_at }
+import ./test_helpers/bench { choose, counts, materials_at, paint_at, point_at }
+import ./test_helpers/opening { open_page }
+import ./test_helpers/results { listed }
 
 with test_tabs
 
@@ -23,8 +25,7 @@ test "a trial runs to its end, and every speck is accounted for" {
   expect counts(tab, "c", "Suspended").sum() + counts(tab, "c", "Through").sum() == 15_000
   expect counts(tab, "b", "Through")[..2] == [0, 0]
 
-  expect tab.texts(css(".scores td:nth-child(1) button"))
-    == ["Coarse to fine", "Fine to coarse", "Empty tube"]
+  expect listed(tab) == ["Coarse to fine", "Fine to coarse", "Empty tube"]
   expect tab.texts(css(".scores td:nth-child(2)")) == ["840", "300", "0"]
   expect not tab.overflows_horizontally(css(".scores"))
   expect tab.attribute(css("polyline.stand-a"), "points")?.ends_with(",64.0") == true

@@ -1,5 +1,5 @@
 // Compares the picture with what the rules say is there, cell by cell and speck by speck.
-import test_tabs { BrowserTab, TestColor, css, role, wait }
+import test_tabs { BrowserTab, TestColor, css, wait }
 import ./rules/bed { Bed }
 import ./rules/designs { Preset }
 import ./rules/grid { CellId }
@@ -7,21 +7,20 @@ import ./rules/lab { Stand }
 import ./rules/specks { Grade, Speck }
 import ./rules/trial { Trial }
 import ./test_helpers/bench { choose, paint_at, point_at }
+import ./test_helpers/opening { open_with_gpu }
 import ./test_helpers/pixels {
-  average, color_at, colors_across, is_amber, is_blue, is_coral, is_violet, on_canvas, open_lab,
-  skip, take_picture,
+  average, color_at, colors_across, is_amber, is_blue, is_coral, is_violet, on_canvas, skip,
+  take_picture,
 }
 
 with test_tabs
 
 // The lab, paused, with a clean bed of this design in filter C.
 fn open_with(preset: Preset) -> BrowserTab {
-  tab = open_lab()
+  tab = open_with_gpu()
   tab.click("Pause")
   wait(300ms)
-  tab.click("Design of filter C")
-  tab.click(role(:option, preset.label))
-  wait(200ms)
+  choose(tab, "C", preset.label)
   tab
 }
 
@@ -95,7 +94,7 @@ test "clay is drawn in just its own cells" {
 
 test "clay that's painted over dirt is still drawn as clay, and not as sludge" {
   set_time_limit(20m)
-  tab = open_lab()
+  tab = open_with_gpu()
   skip(tab, 12s)
   tab.click("Clay")
   paint_at(tab, :b, 5.5, 20.5)
@@ -268,7 +267,7 @@ test "each beaker holds what its label says, and the spout runs into the right o
 
 // The lab, paused, once every filter is running clear and its open water is muddy.
 fn open_muddy() -> BrowserTab {
-  tab = open_lab()
+  tab = open_with_gpu()
   skip(tab, 14s)
   take_picture(tab)
   tab.set_gpu_drawing(false)

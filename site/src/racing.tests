@@ -3,9 +3,10 @@ import random
 import test_tabs { BrowserTab, css, wait }
 import ./rules/bed { Design }
 import ./test_helpers/bench { choose }
+import ./test_helpers/opening { reload }
 import ./test_helpers/results {
-  add_designs, close_board, herons, moles, open_board, otters, reload, rename, saved_score,
-  standings, standings_after_reload,
+  add_designs, close_board, herons, moles, open_board, otters, rename, saved_score, standings,
+  standings_after_reload,
 }
 import ./test_helpers/samples { code_of, sealed }
 import ./test_helpers/windows { Windows }

@@ -2,9 +2,10 @@
 import test_tabs { css, wait }
 import ./rules/designs { Preset }
 import ./rules/lab { Stand }
-import ./test_helpers/bench { design_names, materials_at }
-import ./test_helpers/results { close_board, open_board, open_class, saved_score, standings }
-import ./test_helpers/samples { all_of, bed_of, three_layers, two_layers }
+import ./test_helpers/bench { design_names, materials_at, tab_to }
+import ./test_helpers/opening { open_class }
+import ./test_helpers/results { close_board, open_board, saved_score, standings }
+import ./test_helpers/samples { all_of, three_layers, two_layers, with_clay }
 
 with test_tabs
 
@@ -67,10 +68,7 @@ test "the keyboard can put a result in any tube, as a pick that Undo takes back"
   first = design_names(tab)
   tab.press_in(css(".open-board"), "enter")
   button = "Put Your design 1 in tube {stand.letter}"
-  for _ in 0..12 {
-    if not tab.is_focused(button) { tab.press("tab") }
-  }
-
+  tab_to(tab, button)
   tab.press("enter")
   wait(300ms)
   expect tab.attribute(button, "aria-current") == "true"
@@ -87,18 +85,14 @@ test "the keyboard can put a result in any tube, as a pick that Undo takes back"
 test "the keyboard reaches the last of a large class's results, on a phone too" {
   set_time_limit(5m)
   tab = open_class(List.filled_by(40, group => {
-    design = bed_of((column, row) => if row * 24 + column == group { :clay } else { :sand })
+    design = with_clay(:sand, (column, row) => row * 24 + column == group)
     saved_score("Group {group + 1}", design, 1000 - 20 * group, 5)
   }))
 
   tab.resize(each(1366, 390), 768)
   open_board(tab)
-  last = `[aria-label="Put Group 40 in tube C"]:focus`
-  for _ in 0..250 {
-    if tab.count(css(last)) > 0 { break }
-    tab.press("tab")
-  }
-
-  expect tab.bounding_box(css(last)).y < 768.0
+  last = css(`[aria-label="Put Group 40 in tube C"]`)
+  tab_to(tab, last, most_presses: 250)
+  expect tab.bounding_box(last).y < 768.0
   expect standings(tab).last() == "40. Group 40 220 / 5"
 }

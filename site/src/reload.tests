@@ -2,13 +2,12 @@
 import test_tabs { BrowserTab, css, open_blank_tab, wait }
 import ./rules/lab { Stand }
 import ./test_helpers/bench {
-  choose, design_names, first_designs, let_demo_move_on, materials_at, open_page, paint_at,
+  choose, design_names, first_designs, let_demo_move_on, materials_at, paint_at,
 }
-import ./test_helpers/results { open_board, open_class, reload, standings }
+import ./test_helpers/opening { load_page, open_class, open_page, reload }
+import ./test_helpers/results { listed, open_board, standings }
 
 with test_tabs
-
-fn scored(tab: BrowserTab) -> List<Text> { tab.texts(css(".scores td:nth-child(1) button")) }
 
 // A layer of clay seals the tube, so its design is scored at once.
 fn score_a_seal(tab: BrowserTab, stand: Stand) {
@@ -27,7 +26,7 @@ test "a painted design and its score are still there after a reload" {
   reload(tab)
   expect design_names(tab) == ["Your design 2", "Zigzag", "Pleated cloth"]
   expect materials_at(tab, [(Stand.a, 9, 32), (:a, 9, 33)]) == ["Clay", "Gravel"]
-  expect scored(tab).has("Your design 1")
+  expect listed(tab).has("Your design 1")
   tab.click(css(".scores button", text: "Your design 1"))
   expect materials_at(tab, [(Stand.b, 9, 14), (:b, 9, 15)]) == ["Clay", "Gravel"]
 }
@@ -73,7 +72,7 @@ test "two tabs keep each other's work, even if one is left to run by itself" {
   expect design_names(other) == ["All gravel", "Zigzag", "Your design 2"]
   reload(other)
   expect design_names(other) == ["Your design 1", "Coarse to fine", "Your design 2"]
-  expect scored(other).sorted() == ["Your design 1", "Your design 2"]
+  expect listed(other).sorted() == ["Your design 1", "Your design 2"]
 }
 
 test "the lab opens as new if what was saved can't be read" {
@@ -83,7 +82,7 @@ test "the lab opens as new if what was saved can't be read" {
   tab.store(:local, "tubes", each(`{"designs":[]}`, `{"designs":[["clay"],["clay"],["clay"]]}`))
   tab.store(:local, "results", "[1,")
   reload(tab)
-  expect design_names(tab) == first and scored(tab).is_empty()
+  expect design_names(tab) == first and listed(tab).is_empty()
 }
 
 test "a new class starts from nothing, but only if someone says yes" {
@@ -96,7 +95,7 @@ test "a new class starts from nothing, but only if someone says yes" {
     tab.click(answer)
     wait(300ms)
     for _ in 0..2 {
-      expect (design_names(tab) == first, scored(tab).is_empty()) == (is_erased, is_erased)
+      expect (design_names(tab) == first, listed(tab).is_empty()) == (is_erased, is_erased)
       reload(tab)
     }
   }
@@ -121,8 +120,7 @@ test "a class that's saved in today's form opens without an earlier class's resu
 
   tab = open_blank_tab()
   for (key, text) in saved { tab.store(:local, key, text) }
-  tab.set_frame_rate(10)
-  tab.visit("/")
+  load_page(tab, width: 1366, height: 768)
   wait(1s)
   open_board(tab)
   expect standings(tab) == ["1. Otters 560 / 26", "2. Voles (2) 300 / 16"]

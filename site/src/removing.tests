@@ -1,12 +1,13 @@
 // Tests of taking a result off the board, and of putting it back.
 import test_tabs { BrowserTab, css, wait }
 import ./rules/designs { Preset }
-import ./test_helpers/bench { bench_state, choose, counts, design_names }
+import ./test_helpers/bench { bench_state, choose, counts, design_names, tab_to }
+import ./test_helpers/opening { open_class }
 import ./test_helpers/results {
-  add_designs, close_board, herons, moles, open_board, open_class, otters, rename, saved_score,
+  add_designs, close_board, herons, listed, moles, open_board, otters, rename, saved_score,
   standings, standings_after_reload,
 }
-import ./test_helpers/samples { all_of, code_of, sand_maze, three_layers, two_layers }
+import ./test_helpers/samples { all_of, code_of, maze_of, three_layers, two_layers }
 
 with test_tabs
 
@@ -28,8 +29,6 @@ fn open_six() -> BrowserTab {
 }
 
 fn notice(tab: BrowserTab) -> List<Text> { tab.texts(css(".removal > *")) }
-
-fn listed(tab: BrowserTab) -> List<Text> { tab.texts(css(".scores td:nth-child(1)")) }
 
 test "a ready-made design is removed, the places close up, and the bench is left alone" {
   set_time_limit(3m)
@@ -87,7 +86,7 @@ test "a waiting design that's removed is no longer tested, until it's put back" 
   set_time_limit(5m)
   tab = open_class([])
   open_board(tab)
-  add_designs(tab, [code_of("Maze", sand_maze()), code_of("Otters", three_layers())])
+  add_designs(tab, [code_of("Maze", maze_of(:sand)), code_of("Otters", three_layers())])
   expect standings(tab) == ["Maze Testing…", "Otters Testing…"]
   tab.click("Remove Maze")
   wait(10s)
@@ -208,14 +207,6 @@ test "an offer outlasts another tab's emptying the board, but not a new class in
   add_designs(one, [code_of("Moles", all_of(:cloth))])
   one.click("Remove Moles")
   expect notice(one) == ["Removed Moles", "Put back"]
-}
-
-fn tab_to(tab: BrowserTab, button: Str) {
-  for _ in 0..12 {
-    if not tab.is_focused(button) { tab.press("tab") }
-  }
-
-  expect tab.is_focused(button)
 }
 
 test "on a phone, the keyboard alone removes the only result and puts it back" {

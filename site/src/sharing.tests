@@ -1,11 +1,12 @@
 // Tests of the board that's saved, which tabs and tubes all change.
 import test_tabs { BrowserTab, css, wait }
 import ./test_helpers/bench { design_names }
+import ./test_helpers/opening { open_class }
 import ./test_helpers/results {
-  add_designs, close_board, herons, moles, open_board, open_class, otters, rename, saved_score,
-  standings, standings_after_reload,
+  add_designs, close_board, herons, moles, open_board, otters, rename, saved_score, standings,
+  standings_after_reload,
 }
-import ./test_helpers/samples { all_of, bed_of, code_of, sealed_sand, three_layers, two_layers }
+import ./test_helpers/samples { all_of, code_of, sealed, sealed_sand, three_layers, two_layers }
 import ./test_helpers/windows { Windows }
 
 with test_tabs
@@ -107,11 +108,7 @@ test "a tube that finishes first scores a waiting design, which keeps its name" 
   open_board(tab)
 
   // A test's worker takes 10 ms for each, so the last of these has 400 ms to wait.
-  add_designs(tab, List.filled_by(40, group => {
-    design =
-      bed_of((column, row) => if row == 23 or row * 24 + column == group { :clay } else { :sand })
-    code_of("Group {group + 1}", design)
-  }))
+  add_designs(tab, List.filled_by(40, group => code_of("Group {group + 1}", sealed(group))))
 
   tab.scroll_by(css(".standings"), 0.0, 9000.0)
   wait(50ms)

@@ -1,7 +1,8 @@
 // Tests of painting with a finger.
 import test_tabs { BrowserTab, css, wait }
 import ./rules/lab { Stand }
-import ./test_helpers/bench { materials_at, open_page }
+import ./test_helpers/bench { materials_at }
+import ./test_helpers/opening { open_page }
 import ./test_helpers/pixels { on_canvas }
 
 with test_tabs

@@ -2,8 +2,8 @@
 import random
 import test_tabs { wait }
 import ./rules/designs { Preset }
-import ./test_helpers/bench { choose, counts, design_names, let_demo_move_on, open_page, paint_at }
-import ./test_helpers/results { open_class }
+import ./test_helpers/bench { choose, counts, design_names, let_demo_move_on, paint_at }
+import ./test_helpers/opening { open_class, open_page }
 
 with test_tabs
 

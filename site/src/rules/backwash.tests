@@ -1,24 +1,12 @@
 import random
+import ../test_helpers/filters { poured, run }
 import ../test_helpers/samples { bed_of }
 import ./bed { Design }
 import ./designs { Preset }
-import ./drift { ticks_per_second }
 import ./filter { Filter }
-import ./flow { Valve }
 import ./pores { Material }
 import ./specks { Tally }
 import ./trial { Trial }
-
-fn run(edit filter: Filter, valve: Valve, seconds: Int) {
-  filter.set_valve(valve)
-  for _ in 0..seconds * ticks_per_second { filter.tick() }
-}
-
-fn poured(design: Design, seconds: Int) -> Filter {
-  var filter = Filter(design)
-  run(edit filter, :forward, seconds)
-  filter
-}
 
 fn clean_rate(design: Design) -> Int { poured(design, 0).flow.rate }
 

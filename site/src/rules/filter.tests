@@ -1,19 +1,9 @@
+import ../test_helpers/filters { poured, run }
 import ./designs { Preset }
 import ./specks { Tally }
 
-fn run(edit filter: Filter, valve: Valve, seconds: Int) {
-  filter.set_valve(valve)
-  for _ in 0..seconds * ticks_per_second { filter.tick() }
-}
-
-fn poured(preset: Preset, seconds: Int) -> Filter {
-  var filter = Filter(preset.design())
-  run(edit filter, :forward, seconds)
-  filter
-}
-
 test "an empty tube takes 28.8 mL a second, with ten specks in each, and traps none" {
-  filter = poured(:empty, 10)
+  filter = poured(Preset.empty.design(), 10)
   expect filter.tank_drops / drops_per_ml == 1500 - 288
   expect filter.bed.poured == Tally { coarse: 288, medium: 863, fine: 1726 }
   expect filter.bed.trapped.is_empty()
@@ -21,7 +11,7 @@ test "an empty tube takes 28.8 mL a second, with ten specks in each, and traps n
 }
 
 test "graded layers trap smaller specks deeper down" {
-  trapped = poured(:graded, 12).bed.trapped
+  trapped = poured(Preset.graded.design(), 12).bed.trapped
   depths = Grade.all.map(grade => {
     rows = trapped.filter(speck => speck.grade == grade).map(speck => grid.row_of(speck.cell()))
     rows.sum() / rows.size
@@ -32,7 +22,7 @@ test "graded layers trap smaller specks deeper down" {
 
 test "cloth on top keeps all but the fine specks in a crust, which seals it" {
   set_time_limit(2m)
-  filter = poured(:upside_down, 60)
+  filter = poured(Preset.upside_down.design(), 60)
   beneath = (filter.bed.trapped + filter.bed.suspended).filter(
     speck => grid.row_of(speck.cell()) >= grid.first_bed_row
   )
@@ -42,7 +32,7 @@ test "cloth on top keeps all but the fine specks in a crust, which seals it" {
 }
 
 test "with the valve shut, specks sink but none leaves" {
-  var filter = poured(:empty, 6)
+  var filter = poured(Preset.empty.design(), 6)
   before = filter.bed.suspended
   run(edit filter, :shut, 2)
   expect filter.bed.suspended.size == before.size
@@ -51,13 +41,14 @@ test "with the valve shut, specks sink but none leaves" {
 
 test "the same layers give over twice the clear water with the coarse ones on top" {
   set_time_limit(2m)
-  (graded, upside_down) = (poured(:graded, 80).beakers, poured(:upside_down, 60).beakers)
+  (graded, upside_down) =
+    (poured(Preset.graded.design(), 80).beakers, poured(Preset.upside_down.design(), 60).beakers)
   expect graded.clear.ml() > 2 * upside_down.clear.ml() > 0
 }
 
 test "gravel alone empties the tank, and none of it comes out clear" {
   set_time_limit(2m)
-  filter = poured(:all_gravel, 60)
+  filter = poured(Preset.all_gravel.design(), 60)
   expect (filter.beakers.clear.ml(), filter.beakers.cloudy.ml()) == (0, 1500)
   expect filter.bed.poured == Tally { coarse: 1500, medium: 4500, fine: 9000 }
   expect filter.flow.rate == 0
@@ -65,7 +56,7 @@ test "gravel alone empties the tank, and none of it comes out clear" {
 
 test "a backwash breaks a sealed crust and carries it out at the top, and the water runs again" {
   set_time_limit(2m)
-  var filter = poured(:upside_down, 60)
+  var filter = poured(Preset.upside_down.design(), 60)
   (through, tank_drops) = (filter.bed.through, filter.tank_drops)
   run(edit filter, :reversed, 35)
   expect filter.bed.washed_out.total() > filter.bed.poured.total() * 9 / 10
@@ -75,7 +66,7 @@ test "a backwash breaks a sealed crust and carries it out at the top, and the wa
 }
 
 test "dirt first comes up in a plume, and not from the whole width" {
-  var filter = poured(:graded, 15)
+  var filter = poured(Preset.graded.design(), 15)
   before = filter.bed.suspended.size
   run(edit filter, :reversed, 1)
   lifted = filter.bed.suspended[before..].map(speck => grid.column_of(speck.cell())).sorted()
@@ -85,7 +76,7 @@ test "dirt first comes up in a plume, and not from the whole width" {
 
 test "a hole in a sealed crust lets the water through again" {
   set_time_limit(2m)
-  var filter = poured(:upside_down, 60)
+  var filter = poured(Preset.upside_down.design(), 60)
   hole = List.filled_by(16, row => grid.cell_at(5, row))
   expect not filter.paint(hole[..12], :sand)
   expect filter.paint(hole, :water)
@@ -93,7 +84,7 @@ test "a hole in a sealed crust lets the water through again" {
 }
 
 test "a diagonal of clay that only touches at its corners delivers nothing, until one cell is opened" {
-  var filter = poured(:empty, 6)
+  var filter = poured(Preset.empty.design(), 6)
   diagonal = List.filled_by(grid.columns, column => grid.cell_at(column, 12 + column))
   expect filter.paint(diagonal, :clay)
   (beakers, tank_drops) = (copy filter.beakers, filter.tank_drops)
@@ -106,7 +97,7 @@ test "a diagonal of clay that only touches at its corners delivers nothing, unti
 }
 
 test "clay that's painted into eddies stills them at once, even if the lab is paused" {
-  var filter = poured(:empty, 4)
+  var filter = poured(Preset.empty.design(), 4)
   wall = List.filled_by(12 * grid.columns, k => CellId(grid.cell_at(0, 12) + k))
   expect wall.any(cell => filter.swirl.velocity_in(cell, 0.5, 0.5).1.abs() > 1.0)
   expect filter.paint(wall, :clay)

@@ -1,4 +1,5 @@
 import random
+import ../test_helpers/samples { is_maze_wall, maze_of, with_clay }
 import ./designs { Preset }
 
 // Returns each status that the trial goes through.
@@ -47,22 +48,6 @@ test "a design that's painted before its first tick starts just as if it had bee
   for (cells, material) in strokes { trial.paint(cells, material) }
   expect trial == Trial(trial.filter.bed.design())
 }
-
-// A bed of one material, with clay at the columns and bed rows that are chosen.
-fn with_clay(material: Material, is_clay: fn(Int, Int) -> Bool) -> Design {
-  var design = List.filled(grid.cell_count, Material.water)
-  for cell in 12 * 24..36 * 24 {
-    design[cell] = if is_clay(cell % 24, cell / 24 - 12) { :clay } else { material }
-  }
-
-  design
-}
-
-fn is_maze_wall(column: Int, row: Int) -> Bool {
-  (row % 4 == 1 and column != 0) or (row % 4 == 3 and column != 23)
-}
-
-fn maze_of(material: Material) -> Design { with_clay(material, is_maze_wall) }
 
 fn bed_row(row: Int) -> List<CellId> {
   List.filled_by(24, column => CellId((12 + row) * 24 + column))

@@ -1,16 +1,7 @@
 // Helpers for the tests that work the bench, with its tubes, their cards and their controls.
-import test_tabs { BrowserTab, css, open_blank_tab, role, wait }
+import test_tabs { BrowserTab, css, role, wait }
 import ../rules/lab { Stand }
 import ./pixels { on_canvas }
-
-pub fn open_page() -> BrowserTab {
-  tab = open_blank_tab()
-  tab.resize(1200, 800)
-  tab.set_frame_rate(10)
-  tab.visit("/")
-  wait(300ms)
-  tab
-}
 
 pub fn choose(tab: BrowserTab, letter: Str, design: Str) {
   tab.click("Design of filter {letter}")
@@ -75,4 +66,14 @@ pub const first_designs: List<Text> = ["Fine to coarse", "Coarse to fine", "Plea
 pub fn expect_fresh_bench(tab: BrowserTab) {
   expect design_names(tab) == first_designs and tab.is_disabled("Undo") and tab.is_disabled("Redo")
   expect tab.attribute("Run by itself", "aria-pressed") == "true"
+}
+
+// Presses Tab until the target has the focus. A row of the board isn't drawn until it's near.
+pub fn tab_to(tab: BrowserTab, target: Str, most_presses: Int = 12) {
+  for _ in 0..most_presses {
+    if tab.count(target) > 0 and tab.is_focused(target) { break }
+    tab.press("tab")
+  }
+
+  expect tab.is_focused(target)
 }

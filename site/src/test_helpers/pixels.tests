@@ -1,17 +1,6 @@
 // Helpers for the tests that look at the picture.
-import test_tabs { BrowserTab, TestColor, css, open_blank_tab, wait }
+import test_tabs { BrowserTab, TestColor, css, wait }
 import ../rules/lab { Stand }
-
-// Drawing in software is slow, so it stays off until a test asks for a picture.
-pub fn open_lab(width: Int = 1200, height: Int = 800) -> BrowserTab {
-  tab = open_blank_tab()
-  tab.add_gpu()
-  tab.resize(width, height)
-  tab.set_frame_rate(10)
-  tab.visit("/")
-  tab.set_gpu_drawing(false)
-  tab
-}
 
 pub fn take_picture(tab: BrowserTab) {
   tab.set_gpu_drawing(true)

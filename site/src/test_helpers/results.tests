@@ -1,6 +1,7 @@
 // Helpers for the tests of the board.
-import test_tabs { BrowserTab, css, open_blank_tab, wait }
+import test_tabs { BrowserTab, css, wait }
 import ../rules/bed { Design }
+import ./opening { reload }
 import ./samples { all_of, three_layers, two_layers }
 
 // A result as the page has saved it since before it had a board.
@@ -12,19 +13,6 @@ pub fn saved_score(name: Str, design: Design, clear_ml: Int, percent_used: Int) 
 pub fn otters() -> Text { saved_score("Otters", three_layers(), 560, 26) }
 pub fn herons() -> Text { saved_score("Herons", two_layers(), 300, 16) }
 pub fn moles() -> Text { saved_score("Moles", all_of(:cloth), 280, 3) }
-
-// Opens a class that has these results, and pauses it before its tubes have added any.
-pub fn open_class(saved: [Text], browser: Str = "tab") -> BrowserTab {
-  tab = open_blank_tab(browser)
-  if not saved.is_empty() { tab.store(:local, "results", "[{saved.join(",")}]") }
-  tab.resize(1366, 768)
-  tab.set_frame_rate(10)
-  tab.visit("/")
-  wait(300ms)
-  tab.click("Pause")
-  wait(300ms)
-  tab
-}
 
 pub fn open_board(tab: BrowserTab) { tab.click(css(".open-board")) }
 
@@ -41,11 +29,6 @@ pub fn standings(tab: BrowserTab) -> List<Text> {
     "{place}{if place == "" { "" } else { ". " }}{column[1][row]} {column[2][row]}"
       + if full == "" { "" } else { " / {full}" }
   })
-}
-
-pub fn reload(tab: BrowserTab) {
-  tab.reload()
-  wait(300ms)
 }
 
 pub fn standings_after_reload(tab: BrowserTab) -> List<Text> {
@@ -66,4 +49,9 @@ pub fn add_designs(tab: BrowserTab, lines: [Text]) -> ignorable List<Text> {
   tab.paste("Codes, one on each line", lines.join("\n"))
   tab.click("Add")
   tab.texts(css(".reports li"))
+}
+
+// The names in the side panel's list, each of which is a button.
+pub fn listed(tab: BrowserTab) -> List<Text> {
+  tab.texts(css(".scores td:nth-child(1):has(button)"))
 }

@@ -22,17 +22,20 @@ pub fn two_layers() -> Design {
 
 pub fn code_of(name: Str, design: Design) -> Text { codes.write(NamedDesign { name, design }) }
 
-pub fn sand_maze() -> Design {
-  bed_of((column, row) => {
-    if (row % 4 == 1 and column != 0) or (row % 4 == 3 and column != 23) { :clay } else { :sand }
-  })
+// A bed of one material, with clay at the columns and bed rows that are chosen.
+pub fn with_clay(material: Material, is_clay: fn(Int, Int) -> Bool) -> Design {
+  bed_of((column, row) => if is_clay(column, row) { :clay } else { material })
 }
 
-pub fn sealed_sand() -> Design {
-  bed_of((_, row) => if row == 10 { :clay } else { :sand })
+pub fn is_maze_wall(column: Int, row: Int) -> Bool {
+  (row % 4 == 1 and column != 0) or (row % 4 == 3 and column != 23)
 }
+
+pub fn maze_of(material: Material) -> Design { with_clay(material, is_maze_wall) }
+
+pub fn sealed_sand() -> Design { with_clay(:sand, (_, row) => row == 10) }
 
 // Clay seals each of these, so it's scored at once, with 0 / 0.
 pub fn sealed(number: Int) -> Design {
-  bed_of((column, row) => if row == 23 or row * 24 + column == number { :clay } else { :sand })
+  with_clay(:sand, (column, row) => row == 23 or row * 24 + column == number)
 }

@@ -1,6 +1,6 @@
 // Helpers for the tests of two windows that act before they've heard of each other's saves.
 import test_tabs { BrowserTab, wait }
-import ./results { open_class }
+import ./opening { open_class }
 
 // Each window has a browser to itself, so a save only reaches the other when a test sends it.
 // `agreed` is what both had saved when they last exchanged.
