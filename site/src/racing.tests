@@ -13,15 +13,9 @@ import ./test_helpers/windows { Windows }
 
 with test_tabs
 
-fn open_boards(saved: [Text]) -> Windows {
-  windows = Windows.open(saved)
-  for tab in [windows.one, windows.other] { open_board(tab) }
-  windows
-}
-
 test "one window's removal and another's new name both stay, in a class that was saved before" {
   set_time_limit(3m)
-  var windows = open_boards([otters(), herons(), moles()])
+  var windows = Windows.open_boards([otters(), herons(), moles()])
   for tab in [windows.one, windows.other] {
     expect standings(tab) == ["1. Otters 560 / 26", "2. Herons 300 / 16", "3. Moles 280 / 3"]
   }
@@ -113,8 +107,9 @@ test "any two changes to different results, made at one moment, end as if they'd
   first = each(Change.all)
   var rng = random.new(u64(Int(first)))
   var model = List.filled_by(14, number => "Group {number}")
-  var windows =
-    open_boards(List.filled_by(14, number => saved_score(model[number], sealed(number), 0, 0)))
+  var windows = Windows.open_boards(
+    List.filled_by(14, number => saved_score(model[number], sealed(number), 0, 0))
+  )
   for round, second in Change.all + Change.all.reversed() {
     var targets = copy model
     rng.shuffle(edit targets)
@@ -140,7 +135,7 @@ test "any two changes to different results, made at one moment, end as if they'd
 
 test "a name that gave way to another stays as it was settled, whatever becomes of the other" {
   set_time_limit(3m)
-  var windows = open_boards([otters(), herons(), saved_score("Voles (2)", sealed(0), 0, 0)])
+  var windows = Windows.open_boards([otters(), herons(), saved_score("Voles (2)", sealed(0), 0, 0)])
   rename(windows.one, "Herons", "Voles")
   wait(20ms)
   rename(windows.other, "Otters", "voles")
@@ -174,7 +169,7 @@ fn all_standings(tab: BrowserTab) -> List<Text> {
 test "a class of 150 keeps 30 removals and 30 new names while two windows test 40 designs" {
   set_time_limit(15m)
   var windows =
-    open_boards(List.filled_by(150, k => saved_score("Group {k}", sealed(k), 1000 - k, 5)))
+    Windows.open_boards(List.filled_by(150, k => saved_score("Group {k}", sealed(k), 1000 - k, 5)))
   add_designs(windows.one, List.filled_by(40, k => code_of("New {k}", sealed(200 + k))))
   windows.one.click("Hide report")
 

@@ -8,6 +8,7 @@ import ./test_helpers/results {
   standings, standings_after_reload,
 }
 import ./test_helpers/samples { all_of, code_of, maze_of, three_layers, two_layers }
+import ./test_helpers/windows { Windows }
 
 with test_tabs
 
@@ -26,6 +27,13 @@ fn open_six() -> BrowserTab {
   tab = open_class(six_scores())
   open_board(tab)
   tab
+}
+
+// The results of six_scores that nobody painted.
+const ready_made: List<Text> = ["Coarse to fine", "Pleated cloth", "Fine to coarse"]
+
+fn remove_each(tab: BrowserTab, names: [Text]) {
+  for name in names { tab.click("Remove {name}") }
 }
 
 fn notice(tab: BrowserTab) -> List<Text> { tab.texts(css(".removal > *")) }
@@ -119,20 +127,26 @@ test "two tabs keep each other's removing and renaming, and a code adds the desi
 
 test "removing keeps what another tab has saved, even if this one hasn't heard of it" {
   set_time_limit(3m)
-  tab = open_six()
-  elsewhere = [six_scores()[4], saved_score("Voles", all_of(:cloth), 280, 3)]
-  tab.store(:local, "results", "[{elsewhere.join(",")}]", is_heard: false)
+  var windows = Windows.open_boards(six_scores())
+  (tab, other) = (windows.one, windows.other)
+  remove_each(other, ready_made + ["Otters"])
+  rename(other, "Moles", "Voles")
+  windows.exchange(is_heard: false)
+  expect standings(tab).size == 6
   tab.click("Remove Herons")
   expect standings_after_reload(tab) == ["1. Voles 280 / 3"]
 }
 
 test "the focus stays with its result as another tab removes others, and then on the board" {
   set_time_limit(3m)
-  tab = open_six()
+  var windows = Windows.open_boards(six_scores())
+  (tab, other) = (windows.one, windows.other)
   tab.focus("Remove Herons")
-  tab.store(:local, "results", "[{six_scores()[3..].join(",")}]")
-  expect tab.is_focused("Remove Herons")
-  tab.store(:local, "results", "[{six_scores()[5]}]")
+  remove_each(other, ready_made)
+  windows.exchange()
+  expect standings(tab).size == 3 and tab.is_focused("Remove Herons")
+  remove_each(other, ["Otters", "Herons"])
+  windows.exchange()
   expect tab.count(css(".board:focus-within")) == 1 and not tab.is_focused("Remove Moles")
 }
 
@@ -166,7 +180,7 @@ test "a result is put back with its score at once, as the newest to reach the bo
 test "only the latest removal is offered, and only once, though the board is closed meanwhile" {
   set_time_limit(3m)
   tab = open_six()
-  for name in ["Herons", "Moles"] { tab.click("Remove {name}") }
+  remove_each(tab, ["Herons", "Moles"])
   expect notice(tab) == ["Removed Moles", "Put back"]
   close_board(tab)
   open_board(tab)
@@ -180,9 +194,11 @@ test "only the latest removal is offered, and only once, though the board is clo
 
 test "a result is put back as it was last saved, and gives way if its name has been taken" {
   set_time_limit(3m)
-  tab = open_six()
-  elsewhere = [six_scores()[3], saved_score("Voles", all_of(:cloth), 280, 3)]
-  tab.store(:local, "results", "[{elsewhere.join(",")}]", is_heard: false)
+  var windows = Windows.open_boards(six_scores())
+  (tab, other) = (windows.one, windows.other)
+  remove_each(other, ready_made + ["Herons"])
+  rename(other, "Moles", "Voles")
+  windows.exchange(is_heard: false)
   tab.click("Remove Moles")
   expect notice(tab) == ["Removed Voles", "Put back"]
   rename(tab, "Otters", "voles")

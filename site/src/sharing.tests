@@ -3,8 +3,8 @@ import test_tabs { BrowserTab, css, wait }
 import ./test_helpers/bench { design_names }
 import ./test_helpers/opening { open_class }
 import ./test_helpers/results {
-  add_designs, close_board, herons, moles, open_board, otters, rename, saved_score, standings,
-  standings_after_reload,
+  add_designs, close_board, herons, listed, moles, open_board, otters, rename, saved_score,
+  standings, standings_after_reload,
 }
 import ./test_helpers/samples { all_of, code_of, sealed, sealed_sand, three_layers, two_layers }
 import ./test_helpers/windows { Windows }
@@ -60,20 +60,18 @@ test "a name that another tab is seen to have given is refused" {
 
 test "a name that a tab hasn't heard was taken is settled as in handing in" {
   set_time_limit(3m)
-  tab = open_class([saved_score("Your design 1", three_layers(), 560, 26)])
-  open_board(tab)
-  elsewhere = [
-    saved_score("Your design 1", three_layers(), 560, 26),
-    saved_score("Otters", all_of(:charcoal), 340, 4),
-  ]
+  var windows = Windows.open_boards([saved_score("Your design 1", three_layers(), 560, 26)])
+  (tab, other) = (windows.one, windows.other)
   tab.click("Rename Your design 1")
   tab.type("Name", "otters")
-  tab.store(:local, "results", "[{elsewhere.join(",")}]", is_heard: false)
+  add_designs(other, [code_of("Otters", all_of(:charcoal))])
+  wait(1s)
+  windows.exchange(is_heard: false)
   tab.click("Save name")
   expect standings_after_reload(tab) == ["1. otters (2) 560 / 26", "2. Otters 340 / 4"]
 }
 
-test "a design that's being tested doesn't come back to a class that another tab has erased" {
+test "a design that's being tested doesn't come back once its record has been deleted" {
   set_time_limit(3m)
   tab = open_class([])
   open_board(tab)
@@ -84,16 +82,16 @@ test "a design that's being tested doesn't come back to a class that another tab
   expect standings_after_reload(tab) == []
 }
 
-test "after another tab's new class, a finished trial stays erased, and a new one is scored" {
+test "a result that another tab removes stays off after its trial, until a new one scores it" {
   set_time_limit(3m)
-  tab = open_class([saved_score("Seal", sealed_sand(), 0, 0)])
-  open_board(tab)
+  var windows = Windows.open_boards([saved_score("Seal", sealed_sand(), 0, 0)])
+  (tab, other) = (windows.one, windows.other)
   tab.click("Put Seal in tube B")
   close_board(tab)
   tab.click("Pause")
   wait(300ms)
-  tab.store(:local, "results", "[]")
-  wait(300ms)
+  other.click("Remove Seal")
+  windows.exchange()
   expect tab.count(css(".scores")) == 0 and design_names(tab)[1] == "Your design"
   tab.click("New trial")
   wait(300ms)
@@ -133,8 +131,7 @@ test "the board goes on working when the browser can't save it" {
 
 test "a change that couldn't be saved is saved with the next, unless its result has changed since" {
   set_time_limit(3m)
-  var windows = Windows.open([otters(), herons(), moles()])
-  for tab in [windows.one, windows.other] { open_board(tab) }
+  var windows = Windows.open_boards([otters(), herons(), moles()])
   windows.one.set_storage_full(true)
   rename(windows.one, "Otters", "Stoats")
   windows.one.click("OK")
@@ -150,11 +147,13 @@ test "a change that couldn't be saved is saved with the next, unless its result 
 
 test "a fair trial scores a design that another tab has removed, even if this one hasn't heard" {
   set_time_limit(3m)
-  tab = open_class([saved_score("Seal", sealed_sand(), 0, 0)])
-  open_board(tab)
+  var windows = Windows.open_boards([saved_score("Seal", sealed_sand(), 0, 0)])
+  (tab, other) = (windows.one, windows.other)
   tab.click("Put Seal in tube B")
   close_board(tab)
-  tab.store(:local, "results", "[]", is_heard: false)
+  other.click("Remove Seal")
+  windows.exchange(is_heard: false)
+  expect listed(tab) == ["Seal"]
   tab.click("Pause")
   wait(300ms)
   expect tab.texts(css(".scores td")) == ["Your design 1", "0", "0"]

@@ -1,6 +1,7 @@
 // Helpers for the tests of two windows that act before they've heard of each other's saves.
 import test_tabs { BrowserTab, wait }
 import ./opening { open_class }
+import ./results { open_board }
 
 // Each window has a browser to itself, so a save only reaches the other when a test sends it.
 // `agreed` is what both had saved when they last exchanged.
@@ -9,6 +10,12 @@ pub data Windows { one: BrowserTab, other: BrowserTab, agreed: Map<Text, Text> }
 pub fn Windows.open(saved: [Text]) -> Windows {
   (one, other) = (open_class(saved, browser: "one"), open_class(saved, browser: "other"))
   Windows { one, other, agreed: saved_in(one) }
+}
+
+pub fn Windows.open_boards(saved: [Text]) -> Windows {
+  windows = Windows.open(saved)
+  for tab in [windows.one, windows.other] { open_board(tab) }
+  windows
 }
 
 // Gives each window the other's saves. Where both have written a key, `other` was the later.
