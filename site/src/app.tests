@@ -1,129 +1,193 @@
-import test_tabs { css, wait }
-import ./test_helpers/bench { choose }
-import ./test_helpers/opening { open_with_gpu }
-import ./test_helpers/pixels {
-  average, color_at, colors_across, is_amber, is_blue, is_coral, is_violet, on_canvas, skip,
-  take_picture,
-}
+// Tests of the page's controls and words, which need no GPU.
+import test_tabs { css, open_blank_tab, wait }
+import ./rules/lab { Stand }
+import ./test_helpers/bench { choose, counts, materials_at, paint_at, point_at }
+import ./test_helpers/opening { open_page }
+import ./test_helpers/results { listed }
 
 with test_tabs
 
-test "each layer is drawn in its place, under the water and over the bench" {
-  set_time_limit(20m)
-  tab = open_with_gpu()
-  wait(300ms)
+test "the page says if there's no GPU" {
+  expect open_page().is_visible("This page needs WebGPU to show the filters.")
+}
+
+test "a trial runs to its end, and every speck is accounted for" {
+  set_time_limit(5m)
+  tab = open_page()
   choose(tab, "C", "Empty tube")
-  take_picture(tab)
-  [cloth, charcoal, sand, grit, gravel] = [14.5, 17.0, 21.5, 26.5, 32.5].map(
-    y => average(colors_across(tab, :a, y))
-  ) else panic("six layers")
-  expect is_blue(color_at(tab, :c, 12.0, 11.0))
-  expect cloth.r > 150 and cloth.b > 150
-  expect charcoal.r < 60 and charcoal.b < 70
-  expect sand.r > 100 and sand.r > sand.b + 20
-  expect grit.g > grit.r + 8 and grit.g > 70
-  expect gravel.b > gravel.g > 65 and gravel.r > 50
-  bench = color_at(tab, :a, 27.0, 49.5)
-  expect bench.r > bench.b + 30
+  tab.click("Fast forward")
+  wait(16s)
+  expect tab.texts(css(".state")) == ["Clogged", "Clogged", "Tank empty"]
+  expect tab.texts(css(".clear-ml")) == ["300 mL", "840 mL", "0 mL"]
+  expect tab.texts(css(".waste-ml")) == ["160 mL", "160 mL", "1500 mL"]
+  expect counts(tab, "c", "Poured") == [1500, 4500, 9000]
+  expect counts(tab, "c", "Trapped") == [0, 0, 0] and counts(tab, "c", "Washed") == [0, 0, 0]
+  expect counts(tab, "c", "Suspended").sum() + counts(tab, "c", "Through").sum() == 15_000
+  expect counts(tab, "b", "Through")[..2] == [0, 0]
+
+  expect listed(tab) == ["Coarse to fine", "Fine to coarse", "Empty tube"]
+  expect tab.texts(css(".scores td:nth-child(2)")) == ["840", "300", "0"]
+  expect not tab.overflows_horizontally(css(".scores"))
+  expect tab.attribute(css("polyline.stand-a"), "points")?.ends_with(",64.0") == true
+  tab.click(css(".scores button", text: "Empty tube"))
+  wait(200ms)
+  expect tab.texts(css(".stand-b .rate")) == ["28.8 mL/s"]
 }
 
-test "trapped specks sort into bands of amber, coral and violet, even if the GPU is lost meanwhile" {
-  set_time_limit(20m)
-  tab = open_with_gpu()
-  skip(tab, 20s)
-  tab.lose_gpu(missing_for: 1s)
-  wait(5s)
-  take_picture(tab)
-  expect colors_across(tab, :b, 19.3).count(is_amber) >= 6
-  expect colors_across(tab, :b, 24.5).count(is_coral) >= 4
-  expect colors_across(tab, :b, 30.5).count(is_violet) >= 8
-  expect colors_across(tab, :b, 30.5).count(is_amber) == 0
-}
-
-test "the tank drains, and the clear beaker fills" {
-  set_time_limit(20m)
-  tab = open_with_gpu()
-  take_picture(tab)
-  (full, dry) = (average(colors_across(tab, :b, -6.4)), color_at(tab, :b, 4.0, 47.6))
-  expect full.r > full.b + 20 and dry.b < 80
-  skip(tab, 22s)
-  take_picture(tab)
-  (drained, mud) = (average(colors_across(tab, :b, -6.4)), average(colors_across(tab, :b, -4.5)))
-  expect drained.r < drained.b and mud.r > mud.b + 20
-  expect is_blue(color_at(tab, :b, 4.0, 47.6)) and not is_blue(color_at(tab, :b, 4.0, 45.0))
-}
-
-test "mud clouds the water, and a crust that seals is darkened" {
-  set_time_limit(20m)
-  tab = open_with_gpu()
-  skip(tab, 50s)
-  for _ in 0..4 { take_picture(tab) }
-  expect not is_blue(average(colors_across(tab, :b, 4.0)))
-  crust = average(colors_across(tab, :a, 11.5))
-  expect 130 > crust.r > crust.b
-}
-
-test "a backwash fills the open water with plumes" {
-  set_time_limit(20m)
-  tab = open_with_gpu()
-  skip(tab, 24s)
-  take_picture(tab)
-  before = average(colors_across(tab, :b, 9.0))
-  skip(tab, 0s)
+test "a backwash washes specks out, and a new trial starts from nothing" {
+  set_time_limit(5m)
+  tab = open_page()
+  expect tab.attribute("Run by itself", "aria-pressed") == "true"
   tab.click("Backwash")
-  skip(tab, 8s)
-  take_picture(tab)
-  expect average(colors_across(tab, :b, 9.0)).r > before.r + 20
-}
-
-test "a stroke of clay is drawn where it's painted, stops the water, and can be undone" {
-  set_time_limit(20m)
-  tab = open_with_gpu()
-  wait(300ms)
-  tab.click("Clay")
-  ((x, top), (_, bottom)) = (on_canvas(tab, :b, 5.0, 20.5), on_canvas(tab, :b, 5.0, 22.5))
-  tab.point_at(css("canvas"), x, top)
-  expect tab.count(css(".stand-b rect")) == 24 and tab.is_visible("Layers go below this line")
-  tab.pointer_down()
-  tab.point_at(css("canvas"), x, bottom)
-  tab.pointer_up()
-  take_picture(tab)
-  (clay, grit) = (average(colors_across(tab, :b, 22.5)), average(colors_across(tab, :b, 23.5)))
-  expect clay.r > clay.g + 30 and grit.r < grit.g + 20
-  expect tab.texts(css(".state")) == ["Rinsing", "Sealed by clay", "Rinsing"]
-  expect tab.has_text(css(".cards"), "Your design")
-  expect tab.texts(css(".retest")) == ["Test B from clean"]
-
-  tab.set_gpu_drawing(false)
-  tab.click("Undo")
-  wait(300ms)
-  expect tab.texts(css(".state")) == ["Rinsing", "Rinsing", "Rinsing"]
-  expect tab.is_disabled("Undo") and not tab.has_text(css(".cards"), "Your design")
-}
-
-test "the magnifier enlarges what it's over and describes it, and doesn't paint" {
-  set_time_limit(20m)
-  tab = open_with_gpu()
+  wait(2s)
+  expect tab.attribute("Run by itself", "aria-pressed") == "false"
+  expect tab.texts(css(".state")) == ["Backwashing", "Backwashing", "Backwashing"]
+  expect counts(tab, "a", "Washed").all(count => count > 0)
   tab.click("Pause")
   tab.click("New trial")
-  tab.click("Magnifier")
-  (x, y) = on_canvas(tab, :b, 12.0, 34.5)
-  tab.point_at(css("canvas"), x, y)
-  tab.pointer_down()
-  take_picture(tab)
-  expect tab.is_visible("Cloth, 0% full. Its pores are 80 µm, and fine specks (40 µm) still fit.")
-
-  // Without the lens, there's charcoal here.
-  expect average(colors_across(tab, :b, 31.0)).r > 120
+  choose(tab, "A", "Empty tube")
+  wait(1s)
+  expect counts(tab, "b", "Poured") == [0, 0, 0]
+  expect tab.texts(css(".stand-a .rate")) == ["28.8 mL/s"]
 }
 
-test "the X-ray colors each layer by what fits through it, and shows streamlines" {
-  set_time_limit(20m)
-  tab = open_with_gpu()
+test "a phone shows one filter at a time" {
+  set_time_limit(2m)
+  tab = open_page()
+  tab.resize(390, 800)
+  tab.click("Show C")
+  expect tab.texts(css(".letter")) == ["C"]
+  expect tab.bounding_box(css(".chalk .stand-c")).x.abs() < 1.0
+  expect not tab.overflows_horizontally(css("html"))
+}
+
+test "the scores are the same at any speed, at any frame rate, and after a pause" {
+  set_time_limit(5m)
+  tab = open_page()
+  (is_fast, frame_rate) = each((false, 13), (true, 30))
+  tab.set_frame_rate(frame_rate)
+  if is_fast { tab.click("Fast forward") }
+  (part, last_part) = if is_fast { (3100ms, 5s) } else { (12_400ms, 20s) }
+  for _ in 0..3 {
+    wait(part)
+    tab.click("Pause")
+    wait(300ms)
+    paused = tab.texts(css(".counts td"))
+    wait(1s)
+    expect tab.texts(css(".counts td")) == paused
+    tab.click("Pause")
+  }
+
+  // Only the pleated cloth has clogged, after 41.5 seconds. The next takes 46.7.
+  wait(part / 8)
+  expect tab.texts(css(".scores td:nth-child(2)")) == ["480"]
+  wait(last_part)
+  expect tab.texts(css(".scores td:nth-child(2)")) == ["840", "480", "300"]
+  expect tab.texts(css(".scores td:nth-child(3)")) == ["37", "27", "3"]
+}
+
+test "a dot of paint goes in the one cell that's under the pointer" {
+  set_time_limit(2m)
+  tab = open_page()
+  tab.click("Pause")
+  tab.click("New trial")
+  tab.click("Clay")
+  tab.click("Dot")
+  point_at(tab, :c, 5.5, 14.5)
+  expect (tab.attribute(css(".stand-c rect"), "x"), tab.attribute(css(".stand-c rect"), "y"))
+    == ("5", "14")
+  tab.pointer_down()
+  tab.pointer_up()
+
+  places = [(Stand.c, 5, 14), (:c, 4, 14), (:c, 6, 14), (:c, 5, 13), (:c, 5, 15), (:b, 5, 14)]
+  expect materials_at(tab, places) == ["Clay", "Gravel", "Gravel", "Gravel", "Gravel", "Gravel"]
+
+  // It was painted before the first tick, so the trial is still fair.
+  expect tab.count(css(".retest")) == 0
+}
+
+test "a card says when clay has sealed its filter, which is still scored" {
+  set_time_limit(2m)
+  tab = open_page()
+  tab.click("Pause")
+  tab.click("New trial")
+  tab.click("Clay")
+  paint_at(tab, :b, 5.5, 22.5)
+  expect tab.texts(css(".state")) == ["Rinsing", "Sealed by clay", "Rinsing"]
+  expect counts(tab, "b", "Poured") == [0, 0, 0]
+  tab.click("Pause")
+  wait(400ms)
+  expect tab.texts(css(".scores td")) == ["Your design 1", "0", "0"]
+
+  // A card is at its narrowest in the smallest window that has the side panel.
+  for width in [992, 320] {
+    tab.resize(width, 800)
+    expect not tab.overflows_horizontally(css(".filter-card.stand-b header"))
+  }
+}
+
+test "the key names the dark patches, or the X-ray's six looks, and fits a phone" {
+  set_time_limit(2m)
+  tab = open_page()
+  tab.resize(each(1200, 320), 800)
+  expect tab.texts(css(".looks li")) == ["Blocked by dirt"]
+  expect tab.count(css(".looks .sludge")) == 1
   tab.click("X-ray")
-  take_picture(tab)
-  expect tab.texts(css(".legend span")) == ["300 µm", "120 µm", "40 µm"]
-  expect colors_across(tab, :a, 33.5).count(is_amber) >= 12
-  expect colors_across(tab, :a, 14.5).count(is_violet) >= 12
-  expect 3 <= colors_across(tab, :a, 5.5).count(color => color.g > 70) <= 20
+  looks = ["blocked", "clay", "open", "coarse", "medium", "fine"]
+  expect looks.flat_map(look => tab.texts(css(".looks li:has(.{look})"))) == [
+    "Blocked by dirt", "Clay", "Open water", "Coarse specks fit", "Medium specks fit",
+    "Fine specks fit",
+  ]
+  expect tab.count(css(".looks li")) == 6
+  expect not tab.overflows_horizontally(css(".looks"))
+    and not tab.overflows_horizontally(css("html"))
+}
+
+test "the chart's key names all three lines while they lie on 0 mL, on a phone too" {
+  set_time_limit(2m)
+  tab = open_page()
+  tab.resize(each(1200, 320), 800)
+  tab.click("Pause")
+  tab.click("New trial")
+  wait(300ms)
+  for (name, letter) in [("a", "A"), ("b", "B"), ("c", "C")] {
+    expect tab.attribute(css("polyline.stand-{name}"), "points") == "0.0,80.0"
+    expect tab.texts(css(".lines .stand-{name}")) == [letter]
+  }
+
+  boxes = tab.bounding_boxes(css(".lines li"))
+  expect boxes[0].x + boxes[0].width < boxes[1].x and boxes[1].x + boxes[1].width < boxes[2].x
+  expect not tab.overflows_horizontally(css(".lines"))
+}
+
+test "a card's Washed column is never cut off, at any width" {
+  set_time_limit(3m)
+  tab = open_page()
+  tab.click("Backwash")
+  wait(2s)
+  tab.click("Pause")
+  for width in [320, 800, 992, 1024, 1100, 1150, 1188, 1200, 1240, 1366] {
+    tab.resize(width, 768)
+    card = tab.bounding_box(css(".filter-card.stand-b"))
+    heading = tab.bounding_box(css(".stand-b .counts th", text: "Washed"))
+    expect heading.x + heading.width <= card.x + card.width
+    expect not tab.overflows_horizontally(css(".stand-b .counts"))
+  }
+}
+
+test "the magnifier's caption covers no button to test from clean" {
+  set_time_limit(2m)
+  tab = open_blank_tab()
+  if each(false, true) { tab.add_touch_screen() }
+  tab.set_frame_rate(10)
+  tab.visit("/")
+  for button in ["Backwash", "Pour", "Pause", "Magnifier"] { tab.click(button) }
+  for width in [1024, 1366, 390] {
+    tab.resize(width, 768)
+    tab.press_in(css("canvas"), "down")
+    wait(300ms)
+    (buttons, caption) = (tab.bounding_boxes(css(".retest")), tab.bounding_box(css(".caption")))
+    expect buttons.size == (if width == 390 { 1 } else { 3 })
+    expect not buttons.any(button => button.overlaps(caption))
+  }
 }

@@ -4,9 +4,11 @@ import ./rules/designs { Preset }
 import ./test_helpers/bench { bench_state, design_names }
 import ./test_helpers/opening { open_class, reload }
 import ./test_helpers/results {
-  add_designs, close_board, open_board, rename, saved_score, standings,
+  add_designs, close_board, open_board, rename, saved_score, standings, standings_after_reload,
 }
-import ./test_helpers/samples { all_of, code_of, maze_of, sealed_sand, three_layers, two_layers }
+import ./test_helpers/samples {
+  all_of, code_of, maze_of, sealed, sealed_sand, three_layers, two_layers,
+}
 
 with test_tabs
 
@@ -156,4 +158,33 @@ test "a new class erases the designs that are being tested, for good" {
     expect standings(tab) == []
     reload(tab)
   }
+}
+
+test "a tube that finishes first scores a waiting design, which keeps its name" {
+  set_time_limit(3m)
+  tab = open_class([])
+  tab.set_frame_rate(60)
+  tab.click("Pause")
+  open_board(tab)
+
+  // A test's worker takes 10 ms for each, so the last of these has 400 ms to wait.
+  add_designs(tab, List.filled_by(40, group => code_of("Group {group + 1}", sealed(group))))
+  tab.scroll_by(css(".standings"), 0.0, 9000.0)
+  wait(50ms)
+  tab.click("Put Group 40 in tube A")
+  wait(50ms)
+  expect standings(tab).last() == "Group 39 Testing…"
+  wait(1s)
+  expect standings(tab).last() == "1. Group 40 0 / 0"
+}
+
+test "a design that's being tested doesn't come back once its record has been deleted" {
+  set_time_limit(3m)
+  tab = open_class([])
+  open_board(tab)
+  add_designs(tab, [code_of("Seal", sealed_sand())])
+  is_heard = each(true, false)
+  for key in tab.stored_keys(:local) { tab.store(:local, key, none, is_heard: is_heard) }
+  wait(1s)
+  expect standings_after_reload(tab) == []
 }

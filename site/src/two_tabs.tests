@@ -1,17 +1,107 @@
-// Tests of changes that two windows make to the board at the same moment.
+// Tests of two tabs that change the board, in turn or at the same moment.
 import random
 import test_tabs { BrowserTab, css, wait }
 import ./rules/bed { Design }
-import ./test_helpers/bench { choose }
-import ./test_helpers/opening { reload }
+import ./test_helpers/bench { choose, design_names }
+import ./test_helpers/opening { open_class, reload }
 import ./test_helpers/results {
-  add_designs, close_board, herons, moles, open_board, otters, rename, saved_score, standings,
-  standings_after_reload,
+  add_designs, close_board, herons, listed, moles, open_board, otters, rename, saved_score,
+  standings, standings_after_reload,
 }
-import ./test_helpers/samples { code_of, sealed }
+import ./test_helpers/samples { all_of, code_of, sealed, sealed_sand, three_layers, two_layers }
 import ./test_helpers/windows { Windows }
 
 with test_tabs
+
+// Two tabs of a class that was saved before there were names or codes, with their boards open.
+fn open_old_class_twice() -> (BrowserTab, BrowserTab) {
+  one = open_class([
+    saved_score("Your design 1", three_layers(), 560, 26),
+    saved_score("Your design 2", all_of(:charcoal), 340, 4),
+  ])
+  other = open_class([])
+  for tab in [one, other] { open_board(tab) }
+  (one, other)
+}
+
+test "an old class opens with pictures and codes, and two tabs keep each other's work" {
+  set_time_limit(3m)
+  (one, other) = open_old_class_twice()
+  expect standings(one) == ["1. Your design 1 560 / 26", "2. Your design 2 340 / 4"]
+  expect one.count(css(".thumbnail")) == 2
+  one.click("Copy code of Your design 2")
+  expect one.copied() == code_of("Your design 2", all_of(:charcoal))
+  one.click("Done")
+
+  rename(one, "Your design 1", "Otters")
+  add_designs(other, [code_of("Herons", two_layers())])
+  wait(1s)
+  all: List<Text> = ["1. Otters 560 / 26", "2. Your design 2 340 / 4", "3. Herons 300 / 16"]
+  for tab in [one, other] {
+    expect standings(tab) == all and standings_after_reload(tab) == all
+  }
+}
+
+test "if two tabs rename one design at once, the later name wins" {
+  set_time_limit(3m)
+  (one, other) = open_old_class_twice()
+  other.click("Rename Your design 1")
+  other.type("Name", "Beavers")
+  rename(one, "Your design 1", "Otters")
+  other.click("Save name")
+  expect standings_after_reload(one) == ["1. Beavers 560 / 26", "2. Your design 2 340 / 4"]
+}
+
+test "a name that another tab is seen to have given is refused" {
+  set_time_limit(3m)
+  (one, other) = open_old_class_twice()
+  rename(one, "Your design 1", "Otters")
+  rename(other, "Your design 2", "Otters")
+  expect other.texts(css("form [role=alert]")) == ["Another result has that name."]
+}
+
+test "a name that a tab hasn't heard was taken is settled as in handing in" {
+  set_time_limit(3m)
+  var windows = Windows.open_boards([saved_score("Your design 1", three_layers(), 560, 26)])
+  (tab, other) = (windows.one, windows.other)
+  tab.click("Rename Your design 1")
+  tab.type("Name", "otters")
+  add_designs(other, [code_of("Otters", all_of(:charcoal))])
+  wait(1s)
+  windows.exchange(is_heard: false)
+  tab.click("Save name")
+  expect standings_after_reload(tab) == ["1. otters (2) 560 / 26", "2. Otters 340 / 4"]
+}
+
+test "a result that another tab removes stays off after its trial, until a new one scores it" {
+  set_time_limit(3m)
+  var windows = Windows.open_boards([saved_score("Seal", sealed_sand(), 0, 0)])
+  (tab, other) = (windows.one, windows.other)
+  tab.click("Put Seal in tube B")
+  close_board(tab)
+  tab.click("Pause")
+  wait(300ms)
+  other.click("Remove Seal")
+  windows.exchange()
+  expect tab.count(css(".scores")) == 0 and design_names(tab)[1] == "Your design"
+  tab.click("New trial")
+  wait(300ms)
+  expect tab.texts(css(".scores td")) == ["Your design 1", "0", "0"]
+}
+
+test "a fair trial scores a design that another tab has removed, even if this one hasn't heard" {
+  set_time_limit(3m)
+  var windows = Windows.open_boards([saved_score("Seal", sealed_sand(), 0, 0)])
+  (tab, other) = (windows.one, windows.other)
+  tab.click("Put Seal in tube B")
+  close_board(tab)
+  other.click("Remove Seal")
+  windows.exchange(is_heard: false)
+  expect listed(tab) == ["Seal"]
+  tab.click("Pause")
+  wait(300ms)
+  expect tab.texts(css(".scores td")) == ["Your design 1", "0", "0"]
+}
 
 test "one window's removal and another's new name both stay, in a class that was saved before" {
   set_time_limit(3m)
