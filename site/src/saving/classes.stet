@@ -1,5 +1,6 @@
 // Which class this tab is in. Any tab may start a new one, and nothing of the old may reach it:
-// - Keep whatever belongs to one class, such as an open dialog's result, in a `class_var`.
+// - Keep whatever belongs to one class, such as an open dialog's result, in a `class_var`, and read
+//   that again after any `await`.
 // - Save through saved_board or saved_tubes, which drop a change if its class has ended.
 import storage
 import ./old_list
