@@ -1,14 +1,31 @@
 // Tests of the page's controls and words, which need no GPU.
 import test_tabs { css, open_blank_tab, wait }
 import ./rules/lab { Stand }
-import ./test_helpers/bench { choose, counts, materials_at, paint_at, point_at }
+import ./test_helpers/bench { choose, counts, design_names, materials_at, paint_at, point_at }
 import ./test_helpers/opening { open_page }
-import ./test_helpers/results { listed }
+import ./test_helpers/results { listed, open_board, standings }
 
 with test_tabs
 
 test "the page says if there's no GPU" {
   expect open_page().is_visible("This page needs WebGPU to show the filters.")
+}
+
+test "README.md's example paints a tube of cloth, and reads its score on the board" {
+  set_time_limit(5m)
+  tab = open_page()
+  for button in ["Pause", "Cloth"] { tab.click(button) }
+  point_at(tab, :b, 12.0, 6.0)
+  tab.pointer_down()
+  point_at(tab, :b, 12.0, 38.0)
+  tab.pointer_up()
+  expect design_names(tab)[1] == "Your design"
+  for button in ["New trial", "Pause"] { tab.click(button) }
+  wait(60s)
+  expect tab.texts(css(".state")) == ["Clogged", "Clogged", "Clogged"]
+  open_board(tab)
+  expect standings(tab)
+    == ["1. Pleated cloth 480 / 27", "2. Fine to coarse 300 / 3", "3. Your design 1 280 / 3"]
 }
 
 test "a trial runs to its end, and every speck is accounted for" {
